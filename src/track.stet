@@ -1,0 +1,109 @@
+// A guest's corrected track. Only a Draft can make one, so the claims here cover every plan.
+import ./segment { Segment, Span, Stretch }
+
+// A place in both the guest's recording and the corrected track.
+pub data Cursor { guest: Size, output: Size }
+
+pub type Track { pub readonly end: Cursor, pub readonly segments: List<Segment> }
+  // The segments add up to the planned length, and account for the whole recording.
+  claim @segments.sum(segment => segment.output.size()) == @end.output
+  claim @segments.sum(segment => segment.guest.size()) == @end.guest
+  claim is_unbroken(@segments, @end)
+
+  // No recorded sample is played twice, or after one that was recorded later.
+  claim is_in_recorded_order(@segments)
+
+// A track that is built as far as `at`.
+pub type Draft { pub readonly end: Cursor, pub readonly at: Cursor, segments: List<Segment> }
+  claim @at.guest <= @end.guest and @at.output <= @end.output
+  claim @segments.sum(segment => segment.output.size()) == @at.output
+  claim @segments.sum(segment => segment.guest.size()) == @at.guest
+  claim is_unbroken(@segments, @at)
+  claim is_in_recorded_order(@segments)
+  claim every segment in @segments { segment.guest.end <= @at.guest }
+
+// The first segment starts at zero, each other where the one before it ends, and the last ends at
+// `end`.
+spec fn is_unbroken(segments: [Segment], end: Cursor) -> Bool {
+  if segments.size == 0 { return end.guest == 0 and end.output == 0 }
+  first = segments[0]
+  last = segments[segments.size - 1]
+  first.guest.start == 0
+    and first.output.start == 0
+    and last.guest.end == end.guest
+    and last.output.end == end.output
+    and every i in 1..segments.size {
+      segments[i].guest.start == segments[i - 1].guest.end
+        and segments[i].output.start == segments[i - 1].output.end
+    }
+}
+
+spec fn is_in_recorded_order(segments: [Segment]) -> Bool {
+  every later in 0..segments.size {
+    every earlier in 0..later { segments[earlier].guest.end <= segments[later].guest.start }
+  }
+}
+
+// `end` has the length of the guest's recording, and the planned length of the track.
+pub fn Draft.new(end: Cursor) -> Draft {
+  claim result.end == end
+
+  Draft { end, at: Cursor { guest: 0, output: 0 }, segments: [] }
+}
+
+// Whether the stretch can come next, directly or after one silence or one skip.
+pub fn Draft.has_room_for(self, stretch: Stretch) -> Bool {
+  @at.guest <= stretch.guest.start
+    and @at.output <= stretch.output.start
+    and (@at.guest == stretch.guest.start or @at.output == stretch.output.start)
+    and stretch.guest.end <= @end.guest
+    and stretch.output.end <= @end.output
+}
+
+// Adds a stretch, after the silence or the skip that leads up to it.
+pub fn Draft.add(edit self, stretch: Stretch) {
+  require @has_room_for(stretch)
+  claim @end == old @end
+
+  if gap_before(stretch, @at) is some(gap) { @segments.push(gap) }
+  @segments.push(stretch)
+  @at = Cursor { guest: stretch.guest.end, output: stretch.output.end }
+}
+
+fn gap_before(stretch: Stretch, at: Cursor) -> Segment? {
+  guest = Span { start: at.guest, end: stretch.guest.start }
+  output = Span { start: at.output, end: stretch.output.start }
+  is_first = at.output == 0
+  if not output.is_empty() {
+    Segment { reason: if is_first { :late_start } else { :dropout }, guest, output }
+  } else if not guest.is_empty() {
+    Segment { reason: if is_first { :before_host } else { :host_gap }, guest, output }
+  } else {
+    none
+  }
+}
+
+// Fills the rest of the track with silence, and skips the rest of the recording.
+pub fn Draft.finish(take self) -> Track {
+  claim result.end == old @end
+
+  Draft { end, at, segments: added } = take self
+  var segments = added
+  if at.output < end.output {
+    segments.push(Segment {
+      reason: :early_end,
+      guest: Span { start: at.guest, end: at.guest },
+      output: Span { start: at.output, end: end.output },
+    })
+  }
+
+  if at.guest < end.guest {
+    segments.push(Segment {
+      reason: :after_host,
+      guest: Span { start: at.guest, end: end.guest },
+      output: Span { start: end.output, end: end.output },
+    })
+  }
+
+  Track { end, segments }
+}
