@@ -1,3 +1,4 @@
+import ./episode { Match }
 import ./segment { Segment, Span, Stretch }
 
 pub fn stretch(guest: (Size, Size), output: (Size, Size)) -> Stretch {
@@ -12,4 +13,12 @@ pub fn stretch(guest: (Size, Size), output: (Size, Size)) -> Stretch {
 // gives.
 pub fn outline(segments: [Segment]) -> Text {
   segments.map(it => "{it.reason.name} {it.guest.size()}>{it.output.size()}").join(", ")
+}
+
+// A match every 1,000,000 samples, from a guest who started 5,000 samples late and whose clock is
+// 100 ppm slow. Each match is further off by one of `shifts`.
+pub fn drifting(shifts: [Int]) -> List<Match> {
+  List.filled_by(shifts.size, i => {
+    Match { guest: (i + 1) * 1_000_000, host: 5000 + (i + 1) * 1_000_100 + shifts[i] }
+  })
 }

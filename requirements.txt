@@ -1,0 +1,1 @@
+# The fitter uses only Python's standard library.

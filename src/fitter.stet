@@ -1,0 +1,16 @@
+// Asks Python how a guest's recording lines up with the host's. fitter.py answers the port.
+import ./episode { Match }
+
+pub type Positive = Int where 1 <= it <= 1 << 56
+
+// So many of the host's samples pass for so many of the guest's.
+pub data Rate { host: Positive, guest: Positive }
+
+// The guest's sample `g` belongs at the host's sample `offset + g * rate`.
+pub data Fit { rate: Rate, offset: i128 }
+
+pub port Fitter {
+  // `nominal` comes from the two sample rates, and `tolerance` is in the host's samples.
+  fit(matches: [Match], nominal: Rate, tolerance: Positive) readonly -> Fit
+    require matches.size > 0
+}
