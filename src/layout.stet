@@ -1,0 +1,55 @@
+// Turns a fit into whole samples.
+import ./fitter { Fit, Rate }
+import ./segment { Segment, Span, Stretch }
+import ./track { Cursor, Draft, Track }
+
+// `end` has the length of the guest's recording, and the planned length of the track.
+pub fn lay_out(fit: Fit, end: Cursor) -> Track {
+  claim result.end == end
+
+  var draft = Draft.new(end)
+  line = Line { rate: fit.rate, offset: fit.offset }
+  if line.next_stretch(draft, end.guest) is some(stretch) { draft.add(stretch) }
+  draft.finish()
+}
+
+// Where a fit puts each sample. Every boundary is rounded from the line itself, and not from the
+// boundary before it, so rounding errors never build up.
+data Line { rate: Rate, offset: i128 }
+
+fn Line.output_at(self, guest: Size) -> i128 {
+  @offset + (i128(guest).mul_div(@rate.host, @rate.guest, :half_up) else panic("the product fits"))
+}
+
+// The caller has to know that the line reaches `output` inside the recording.
+fn Line.guest_at(self, output: Size) -> Size {
+  guest = (output - @offset).mul_div(@rate.guest, @rate.host, :half_up)
+  Size(guest else panic("it's inside the recording"))
+}
+
+// The part of the recording from the draft's cursor to `until` that falls in what's left of the
+// track. It's none if that part is less than a sample.
+fn Line.next_stretch(self, draft: Draft, until: Size) -> Stretch? {
+  first = @output_at(draft.at.guest)
+  last = @output_at(until)
+  if last <= draft.at.output or first >= draft.end.output { return none }
+
+  start = if first >= draft.at.output {
+    Cursor { guest: draft.at.guest, output: Size(first) }
+  } else {
+    Cursor { guest: @guest_at(draft.at.output), output: draft.at.output }
+  }
+
+  end = if last <= draft.end.output {
+    Cursor { guest: until, output: Size(last) }
+  } else {
+    Cursor { guest: @guest_at(draft.end.output), output: draft.end.output }
+  }
+
+  if start.guest >= end.guest or start.output >= end.output { return none }
+  Segment {
+    reason: :drift,
+    guest: Span { start: start.guest, end: end.guest },
+    output: Span { start: start.output, end: end.output },
+  }
+}
