@@ -17,7 +17,9 @@ const expected_plan = `{"sample_rate":48000,"samples":10006000,"tolerance_sample
   + `{"action":"silence","reason":"late_start",`
   + `"guest_start":0,"guest_samples":0,"output_start":0,"output_samples":5000},`
   + `{"action":"resample","reason":"drift",`
-  + `"guest_start":0,"guest_samples":10000000,"output_start":5000,"output_samples":10001000}]}]}`
+  + `"guest_start":0,"guest_samples":10000000,"output_start":5000,"output_samples":10001000}],`
+  + `"matches":[{"host":1005100,"guest":1000000,"error_samples":0,"status":"in_step"},`
+  + `{"host":2005200,"guest":2000000,"error_samples":0,"status":"in_step"}]}]}`
 
 test "a plan is written for a file or for standard input" with scenarios {
   with_tool(() => {

@@ -1,10 +1,10 @@
 // The correction list, in the shape that it's written in.
 import json { Json }
-import ./episode { Episode, Guest, Host }
+import ./episode { Episode, Guest, Host, Match }
 import ./fitter { Fitter, Positive, Rate }
 import ./layout
-import ./segment { Action, Reason, Segment }
-import ./track { Cursor }
+import ./segment { Action, Reason, Segment, is_nearest }
+import ./track { Cursor, Track }
 
 pub data Plan {
   sample_rate: u32,
@@ -13,7 +13,12 @@ pub data Plan {
   guests: List<GuestPlan>,
 }
 
-pub data GuestPlan { name: Text, drift_ppm: F64, segments: List<Correction> }
+pub data GuestPlan {
+  name: Text,
+  drift_ppm: F64,
+  segments: List<Correction>,
+  matches: List<MatchResult>,
+}
 
 pub data Correction {
   action: Action,
@@ -23,6 +28,13 @@ pub data Correction {
   output_start: Size,
   output_samples: Size,
 }
+
+pub data MatchResult { host: Size, guest: Size, error_samples: Int, status: Status }
+
+pub type Status =
+  | in_step  // within the tolerance
+  | off      // beyond it
+  | skipped  // in audio that the plan leaves out
 
 pub Plan is Json
 
@@ -37,6 +49,24 @@ pub fn for_episode(episode: Episode, tolerance: Positive) -> Plan {
 }
 
 fn for_guest(guest: Guest, host: Host, tolerance: Positive) -> GuestPlan {
+  // The rules of a Track still hold of what's written.
+  claim result.segments.sum(each => each.output_samples) == host.samples
+  claim result.segments.sum(each => each.guest_samples) == guest.samples
+  claim every later in 0..result.segments.size {
+    every earlier in 0..later {
+      result.segments[earlier].guest_start + result.segments[earlier].guest_samples
+        <= result.segments[later].guest_start
+    }
+  }
+
+  // Every match is reported, with the error that the written segments leave.
+  claim result.matches.size == guest.matches.size
+  claim every i, reported in result.matches {
+    reported.host == guest.matches[i].host
+      and reported.guest == guest.matches[i].guest
+      and any each in result.segments { leaves_error(each, reported) }
+  }
+
   nominal = Rate { host: host.sample_rate, guest: guest.sample_rate }
   fit = Fitter.fit(guest.matches, nominal, tolerance)
   track = layout.lay_out(fit, Cursor { guest: guest.samples, output: host.samples })
@@ -44,7 +74,30 @@ fn for_guest(guest: Guest, host: Host, tolerance: Positive) -> GuestPlan {
     name: guest.name,
     drift_ppm: drift_ppm(fit.rate, nominal),
     segments: track.segments.map(segment => correction(segment)),
+    matches: guest.matches.map(pair => match_result(track, pair, tolerance)),
   }
+}
+
+// Whether the correction takes the guest's moment to `error_samples` after the host's.
+spec fn leaves_error(correction: Correction, reported: MatchResult) -> Bool {
+  into_guest = reported.guest - correction.guest_start
+  into_output = reported.host + reported.error_samples - correction.output_start
+  0 <= into_guest < correction.guest_samples
+    and is_nearest(into_output, into_guest * correction.output_samples, correction.guest_samples)
+}
+
+fn match_result(track: Track, pair: Match, tolerance: Positive) -> MatchResult {
+  segment = track.segment_at(pair.guest)
+  error = Int(segment.error_at(pair))
+  status: Status = if segment.reason.action == :skip {
+    :skipped
+  } else if error.abs() <= tolerance {
+    :in_step
+  } else {
+    :off
+  }
+
+  MatchResult { host: pair.host, guest: pair.guest, error_samples: error, status }
 }
 
 // How much faster the guest's clock ran than the host's, to three places. It's only for people to

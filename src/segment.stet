@@ -1,4 +1,5 @@
 // One line of a correction list.
+import ./episode { Match }
 
 pub type Action = resample | silence | skip
 
@@ -19,6 +20,8 @@ pub fn Span.size(self) -> Size { @end - @start }
 
 pub fn Span.is_empty(self) -> Bool { @start == @end }
 
+pub fn Span.has(self, sample: Size) -> Bool { @start <= sample < @end }
+
 // Turns a span of the guest's recording into a span of the corrected track.
 pub data Segment { reason: Reason, guest: Span, output: Span }
   where guest.is_empty() == (reason.action == :silence)
@@ -26,3 +29,24 @@ pub data Segment { reason: Reason, guest: Span, output: Span }
 
 // A segment that plays recorded audio.
 pub type Stretch = Segment where it.reason == :drift
+
+// How long `samples` of the recording last once they're resampled as this segment is.
+pub fn Segment.resampled(self, samples: Size) -> i128 {
+  require not @guest.is_empty()
+  claim is_nearest(result, samples * @output.size(), @guest.size())
+
+  (2 * i128(samples) * @output.size() + @guest.size()) / (2 * i128(@guest.size()))
+}
+
+// Whether `whole` is within a half of `numerator / denominator`.
+pub spec fn is_nearest(whole: Int, numerator: Int, denominator: Int) -> Bool {
+  -denominator <= 2 * (whole * denominator - numerator) <= denominator
+}
+
+// How many samples later than the host's the guest's moment is heard. A moment that's skipped is
+// taken to be at the cut.
+pub fn Segment.error_at(self, pair: Match) -> i128 {
+  require @guest.has(pair.guest)
+
+  @output.start + @resampled(pair.guest - @guest.start) - pair.host
+}

@@ -107,3 +107,11 @@ pub fn Draft.finish(take self) -> Track {
 
   Track { end, segments }
 }
+
+// The segment that takes this sample of the recording.
+pub fn Track.segment_at(self, guest: Size) -> Segment {
+  require guest < @end.guest
+  claim @segments.has(result) and result.guest.has(guest)
+
+  @segments[@segments.partition_point(segment => segment.guest.end <= guest)]
+}
