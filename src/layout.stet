@@ -1,15 +1,16 @@
 // Turns a fit into whole samples.
+import ./evidence { Evidence }
 import ./fitter { Fit, Rate }
 import ./segment { Segment, Span, Stretch }
 import ./track { Cursor, Draft, Track }
 
 // `end` has the length of the guest's recording, and the planned length of the track.
-pub fn lay_out(fit: Fit, end: Cursor) -> Track {
-  claim result.end == end
+pub fn lay_out(fit: Fit, end: Cursor, evidence: Evidence) -> Track {
+  claim result.end == end and result.evidence == evidence
 
-  var draft = Draft.new(end)
+  var draft = Draft.new(end, evidence)
   line = Line { rate: fit.rate, offset: fit.offset }
-  if line.next_stretch(draft, end.guest) is some(stretch) { draft.add(stretch) }
+  if line.next_stretch(draft, end.guest) is some(stretch) { _ = draft.add(stretch) }
   draft.finish()
 }
 

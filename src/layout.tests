@@ -3,7 +3,13 @@ import ./helpers { outline }
 // Lays out a recording of 1,000 samples on a track of 2,000.
 fn laid_out(rate: (Int, Int), offset: Int) -> Text {
   fit = Fit { rate: Rate { host: rate.0, guest: rate.1 }, offset }
-  outline(lay_out(fit, Cursor { guest: 1000, output: 2000 }).segments)
+  outline(
+    lay_out(
+      fit,
+      Cursor { guest: 1000, output: 2000 },
+      Evidence { matches: [], tolerance: 5 },
+    ).segments
+  )
 }
 
 expect laid_out((2, 1), 0) == "drift 1000>2000"

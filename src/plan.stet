@@ -1,6 +1,7 @@
 // The correction list, in the shape that it's written in.
 import json { Json }
 import ./episode { Episode, Guest, Host, Match }
+import ./evidence { Evidence }
 import ./fitter { Fitter, Positive, Rate }
 import ./layout
 import ./segment { Action, Reason, Segment, is_nearest }
@@ -69,7 +70,8 @@ fn for_guest(guest: Guest, host: Host, tolerance: Positive) -> GuestPlan {
 
   nominal = Rate { host: host.sample_rate, guest: guest.sample_rate }
   fit = Fitter.fit(guest.matches, nominal, tolerance)
-  track = layout.lay_out(fit, Cursor { guest: guest.samples, output: host.samples })
+  end = Cursor { guest: guest.samples, output: host.samples }
+  track = layout.lay_out(fit, end, Evidence { matches: guest.matches, tolerance })
   GuestPlan {
     name: guest.name,
     drift_ppm: drift_ppm(fit.rate, nominal),

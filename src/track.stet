@@ -1,10 +1,15 @@
 // A guest's corrected track. Only a Draft can make one, so the claims here cover every plan.
+import ./evidence { Evidence, is_confirmed }
 import ./segment { Segment, Span, Stretch }
 
 // A place in both the guest's recording and the corrected track.
 pub data Cursor { guest: Size, output: Size }
 
-pub type Track { pub readonly end: Cursor, pub readonly segments: List<Segment> }
+pub type Track {
+  pub readonly end: Cursor,
+  pub readonly evidence: Evidence,
+  pub readonly segments: List<Segment>,
+}
   // The segments add up to the planned length, and account for the whole recording.
   claim @segments.sum(segment => segment.output.size()) == @end.output
   claim @segments.sum(segment => segment.guest.size()) == @end.guest
@@ -13,14 +18,31 @@ pub type Track { pub readonly end: Cursor, pub readonly segments: List<Segment> 
   // No recorded sample is played twice, or after one that was recorded later.
   claim is_in_recorded_order(@segments)
 
+  // Later matches confirm every dropout and every host gap.
+  claim has_confirmed_jumps(@segments, @evidence)
+
+  // Nothing else interrupts the audio, whatever it's called.
+  claim every later in 0..@segments.size {
+    every earlier in 0..later {
+      if @segments[later].reason == :drift { may_precede_audio(@segments[earlier]) }
+    }
+  }
+
 // A track that is built as far as `at`.
-pub type Draft { pub readonly end: Cursor, pub readonly at: Cursor, segments: List<Segment> }
+pub type Draft {
+  pub readonly end: Cursor,
+  pub readonly evidence: Evidence,
+  pub readonly at: Cursor,
+  segments: List<Segment>,
+}
   claim @at.guest <= @end.guest and @at.output <= @end.output
   claim @segments.sum(segment => segment.output.size()) == @at.output
   claim @segments.sum(segment => segment.guest.size()) == @at.guest
   claim is_unbroken(@segments, @at)
   claim is_in_recorded_order(@segments)
   claim every segment in @segments { segment.guest.end <= @at.guest }
+  claim has_confirmed_jumps(@segments, @evidence)
+  claim every segment in @segments { may_precede_audio(segment) }
 
 // The first segment starts at zero, each other where the one before it ends, and the last ends at
 // `end`.
@@ -44,11 +66,23 @@ spec fn is_in_recorded_order(segments: [Segment]) -> Bool {
   }
 }
 
-// `end` has the length of the guest's recording, and the planned length of the track.
-pub fn Draft.new(end: Cursor) -> Draft {
-  claim result.end == end
+spec fn has_confirmed_jumps(segments: [Segment], evidence: Evidence) -> Bool {
+  every i in 0..segments.size {
+    if segments[i].reason is :dropout | :host_gap {
+      i + 1 < segments.size and is_confirmed(segments[i], segments[i + 1], evidence)
+    }
+  }
+}
 
-  Draft { end, at: Cursor { guest: 0, output: 0 }, segments: [] }
+spec fn may_precede_audio(segment: Segment) -> Bool {
+  segment.output.start == 0 or segment.reason is :drift | :dropout | :host_gap
+}
+
+// `end` has the length of the guest's recording, and the planned length of the track.
+pub fn Draft.new(end: Cursor, evidence: Evidence) -> Draft {
+  claim result.end == end and result.evidence == evidence
+
+  Draft { end, evidence, at: Cursor { guest: 0, output: 0 }, segments: [] }
 }
 
 // Whether the stretch can come next, directly or after one silence or one skip.
@@ -60,14 +94,20 @@ pub fn Draft.has_room_for(self, stretch: Stretch) -> Bool {
     and stretch.output.end <= @end.output
 }
 
-// Adds a stretch, after the silence or the skip that leads up to it.
-pub fn Draft.add(edit self, stretch: Stretch) {
+// Adds a stretch, after the silence or the skip that leads up to it. If that would interrupt the
+// audio and the matches don't confirm it, this adds nothing and returns false.
+pub fn Draft.add(edit self, stretch: Stretch) -> Bool {
   require @has_room_for(stretch)
-  claim @end == old @end
+  claim @end == old @end and @evidence == old @evidence
 
-  if gap_before(stretch, @at) is some(gap) { @segments.push(gap) }
+  if gap_before(stretch, @at) is some(gap) {
+    if @at.output > 0 and not @evidence.confirms(gap, stretch) { return false }
+    @segments.push(gap)
+  }
+
   @segments.push(stretch)
   @at = Cursor { guest: stretch.guest.end, output: stretch.output.end }
+  true
 }
 
 fn gap_before(stretch: Stretch, at: Cursor) -> Segment? {
@@ -85,9 +125,9 @@ fn gap_before(stretch: Stretch, at: Cursor) -> Segment? {
 
 // Fills the rest of the track with silence, and skips the rest of the recording.
 pub fn Draft.finish(take self) -> Track {
-  claim result.end == old @end
+  claim result.end == old @end and result.evidence == old @evidence
 
-  Draft { end, at, segments: added } = take self
+  Draft { end, evidence, at, segments: added } = take self
   var segments = added
   if at.output < end.output {
     segments.push(Segment {
@@ -105,7 +145,7 @@ pub fn Draft.finish(take self) -> Track {
     })
   }
 
-  Track { end, segments }
+  Track { end, evidence, segments }
 }
 
 // The segment that takes this sample of the recording.

@@ -1,0 +1,65 @@
+// Decides whether the matches confirm a jump. Python only proposes jumps, and this has the last
+// word.
+import ./episode { Match }
+import ./segment { Segment, Stretch }
+
+// `tolerance` is how far off a good match may be, in the host's samples.
+pub data Evidence { matches: List<Match>, tolerance: Size }
+
+// Three matches, at different places in the stretch that follows the gap, each need that gap.
+pub spec fn is_confirmed(gap: Segment, next: Segment, evidence: Evidence) -> Bool {
+  has_three_places(evidence.matches.filter(pair => needs_gap(pair, gap, next, evidence.tolerance)))
+}
+
+spec fn has_three_places(matches: [Match]) -> Bool {
+  any middle in matches {
+    matches.any(pair => pair.guest < middle.guest)
+      and matches.any(pair => pair.guest > middle.guest)
+  }
+}
+
+// The match is in step with the gap there, and would be off if the audio had played straight on.
+spec fn needs_gap(pair: Match, gap: Segment, next: Segment, tolerance: Int) -> Bool {
+  gap.guest.start <= next.guest.start <= pair.guest < next.guest.end
+    and error_from(next, pair, next).abs() <= tolerance
+    and error_from(gap, pair, next).abs() > tolerance
+}
+
+// The match's error, if the audio plays on from the start of `origin` at the speed of `next`.
+spec fn error_from(origin: Segment, pair: Match, next: Segment) -> Int {
+  taken = next.guest.size()
+  if taken == 0 { return 0 }
+  played = (2 * (pair.guest - origin.guest.start) * next.output.size() + taken) / (2 * taken)
+  origin.output.start + played - pair.host
+}
+
+pub fn Evidence.confirms(self, gap: Segment, next: Stretch) -> Bool {
+  require gap.guest.start <= next.guest.start
+  claim result == is_confirmed(gap, next, self)
+
+  var witnesses = List<Match>()
+  for at, pair in @matches {
+    invariant witnesses == @matches[..at].filter(each => needs_gap(each, gap, next, @tolerance))
+
+    if is_witness(pair, gap, next, @tolerance) { witnesses.push(pair) }
+  }
+
+  are_several(witnesses)
+}
+
+fn are_several(witnesses: [Match]) -> Bool {
+  claim result == has_three_places(witnesses)
+
+  first = witnesses.min_by(pair => pair.guest) else return false
+  last = witnesses.max_by(pair => pair.guest) else return false
+  witnesses.any(pair => first.guest < pair.guest < last.guest)
+}
+
+fn is_witness(pair: Match, gap: Segment, next: Stretch, tolerance: Size) -> Bool {
+  require gap.guest.start <= next.guest.start
+  claim result == needs_gap(pair, gap, next, tolerance)
+
+  if not next.guest.has(pair.guest) { return false }
+  error_without_gap = gap.output.start + next.resampled(pair.guest - gap.guest.start) - pair.host
+  next.error_at(pair).abs() <= tolerance and error_without_gap.abs() > tolerance
+}
