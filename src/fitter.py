@@ -1,16 +1,19 @@
 """Fits a guest's clock to the host's, for fitter.stet.
 
-At the right rate, every good match has the same offset, `host - guest * rate`. So this tries
-several rates, and keeps the one that explains the matches best. All of its arithmetic is exact.
+At the right rate, every good match has the same offset, `host - guest * rate`, until audio is
+lost and the offset jumps. So this tries several rates, groups the matches into runs of one offset
+at each, and keeps the rate that explains them best. All of its arithmetic is exact.
 """
 from __future__ import annotations
 
+from collections import deque
 from fractions import Fraction
-from itertools import combinations
+from itertools import combinations, pairwise
+from math import ceil
 from statistics import median, median_low
 from typing import NamedTuple
 
-from stet import Fit, Match, Rate
+from stet import Fit, Jump, Match, Rate
 
 # The largest term that a Rate can hold.
 MAX_TERM = 1 << 56
@@ -20,6 +23,24 @@ MAX_TERM = 1 << 56
 # can establish any rate, but two can't.
 DRIFT_COST = 1000
 MAX_DRIFT_COST = Fraction(3, 2)
+
+# A jump costs less than the three matches that confirm it would as bad ones.
+JUMP_COST = 2
+
+# How many matches have to agree to start the first run, and to start a later one.
+FIRST_RUN_MATCHES = 2
+CONFIRMATIONS = 3
+
+# A jump that's undone after fewer matches than this was a burst of bad matches.
+LASTING_MATCHES = 10
+
+# A new match is compared with this many of the latest, so a clock that wanders slowly doesn't seem
+# to jump. Two runs are compared by more, so that noise doesn't keep them apart.
+RECENT_MATCHES = 5
+EDGE_MATCHES = 25
+
+# How many unexplained matches in a row are remembered, in case later ones agree with them.
+STRAY_MATCHES = 12
 
 # How many matches are paired with each other for a first guess at the rate.
 SPREAD_MATCHES = 8
@@ -44,6 +65,14 @@ class Run:
         # The mean of the two middle offsets might suit neither of them.
         return median_low(self.offsets)
 
+    def extend(self, later):
+        self.points += later.points
+        self.offsets += later.offsets
+
+    def continues_in(self, later, tolerance):
+        ending, beginning = self.offsets[-EDGE_MATCHES:], later.offsets[:EDGE_MATCHES]
+        return abs(median_low(ending) - median_low(beginning)) <= tolerance
+
 
 class Candidate:
     """The matches as one rate explains them.
@@ -54,20 +83,76 @@ class Candidate:
 
     def __init__(self, points, rate, nominal, tolerance):
         self.rate = rate
-        tolerance *= rate.denominator
+        scaled_tolerance = tolerance * rate.denominator
         offsets = [host * rate.denominator - guest * rate.numerator for guest, host in points]
-        self.runs = find_runs(points, offsets, tolerance)
-        drift = abs(rate / nominal - 1)
-        self.cost = misfit(self.runs, len(points), tolerance) + min(drift * DRIFT_COST, MAX_DRIFT_COST)
+        self.runs = lasting_runs(find_runs(points, offsets, scaled_tolerance), scaled_tolerance, tolerance)
+        self.cost = (
+            misfit(self.runs, len(points), scaled_tolerance)
+            + JUMP_COST * (len(self.runs) - 1)
+            + min(abs(rate / nominal - 1) * DRIFT_COST, MAX_DRIFT_COST)
+        )
 
     def host_offset(self, run):
         return round(Fraction(run.offset(), self.rate.denominator))
 
+    def jump(self, before, after):
+        """Centers the jump between the two runs, since nothing says where in that interval it happened."""
+        offset = self.host_offset(after)
+        skipped = max(0, ceil((self.host_offset(before) - offset) / self.rate))
+        earliest, latest = before.points[-1].guest + 1, after.points[0].guest - skipped
+        return Jump(max(earliest, (earliest + latest) // 2), offset)
+
 
 def find_runs(points, offsets, tolerance):
+    """Starts a new run where several matches agree with each other, and none between them with the old run."""
+    runs = []
+    strays = deque(maxlen=STRAY_MATCHES)
+    for point, offset in zip(points, offsets):
+        if runs and abs(offset - median_low(runs[-1].offsets[-RECENT_MATCHES:])) <= tolerance:
+            runs[-1].points.append(point)
+            runs[-1].offsets.append(offset)
+            strays.clear()
+        elif not runs or point.guest > runs[-1].points[-1].guest:
+            strays.append((point, offset))
+            peers = [stray for stray in strays if abs(stray[1] - offset) <= tolerance]
+            if len({peer.guest for peer, _ in peers}) >= (CONFIRMATIONS if runs else FIRST_RUN_MATCHES):
+                runs.append(Run([peer for peer, _ in peers], [agreed for _, agreed in peers]))
+                strays.clear()
+
+    if runs:
+        return runs
+
+    # No two matches agree, so the middle one stands alone.
     middle = median_low(offsets)
-    agreeing = [i for i, offset in enumerate(offsets) if abs(offset - middle) <= tolerance]
-    return [Run([points[i] for i in agreeing], [offsets[i] for i in agreeing])]
+    return [Run([points[offsets.index(middle)]], [middle])]
+
+
+def lasting_runs(runs, scaled_tolerance, tolerance):
+    """Joins runs that have no real jump between them, and drops those that can only be bad matches."""
+    kept = []
+    for run in runs:
+        while kept and run is not None:
+            previous = kept[-1]
+            if previous.continues_in(run, scaled_tolerance):
+                previous.extend(run)
+                run = kept.pop()
+            elif len(kept) > 1 and is_burst(kept[-2], previous, run, scaled_tolerance):
+                kept.pop()
+            elif run.points[0].host >= previous.points[-1].host - tolerance:
+                break
+            # Keeping both would play the host's time backward, so the one with fewer matches is wrong.
+            elif len(run.points) > len(previous.points):
+                kept.pop()
+            else:
+                run = None
+        if run is not None:
+            kept.append(run)
+    return kept
+
+
+def is_burst(before, run, after, tolerance):
+    is_short = len(run.points) < min(LASTING_MATCHES, len(before.points) + len(after.points))
+    return is_short and before.continues_in(after, tolerance)
 
 
 def misfit(runs, match_count, tolerance):
@@ -140,4 +225,5 @@ def best_candidate(points, nominal, tolerance):
 def fit(matches: list[Match], nominal: Rate, tolerance: int) -> Fit:
     points = sorted({Point(match.guest, match.host) for match in matches})
     best = best_candidate(points, Fraction(nominal.host, nominal.guest), tolerance)
-    return Fit(Rate(best.rate.numerator, best.rate.denominator), best.host_offset(best.runs[0]))
+    jumps = [best.jump(before, after) for before, after in pairwise(best.runs)]
+    return Fit(Rate(best.rate.numerator, best.rate.denominator), best.host_offset(best.runs[0]), jumps)

@@ -6,8 +6,12 @@ pub type Positive = Int where 1 <= it <= 1 << 56
 // So many of the host's samples pass for so many of the guest's.
 pub data Rate { host: Positive, guest: Positive }
 
-// The guest's sample `g` belongs at the host's sample `offset + g * rate`.
-pub data Fit { rate: Rate, offset: i128 }
+// The guest's sample `g` belongs at the host's sample `offset + g * rate`, until the first jump.
+// The jumps are in the order of the guest's recording.
+pub data Fit { rate: Rate, offset: i128, jumps: List<Jump> }
+
+// Proposes a new offset from the guest's sample `at` on.
+pub data Jump { at: Size, offset: i128 }
 
 pub port Fitter {
   // `nominal` comes from the two sample rates, and `tolerance` is in the host's samples.

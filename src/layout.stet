@@ -9,9 +9,29 @@ pub fn lay_out(fit: Fit, end: Cursor, evidence: Evidence) -> Track {
   claim result.end == end and result.evidence == evidence
 
   var draft = Draft.new(end, evidence)
-  line = Line { rate: fit.rate, offset: fit.offset }
-  if line.next_stretch(draft, end.guest) is some(stretch) { _ = draft.add(stretch) }
+  var line = Line { rate: fit.rate, offset: fit.offset }
+  _ = follow(edit draft, line, until: fit.jumps.first()?.at else end.guest)
+  for index, jump in fit.jumps {
+    until = fit.jumps.get(index + 1)?.at else end.guest
+    moved = Line { ..line, offset: jump.offset }
+    if follow(edit draft, moved, until) {
+      line = moved
+    } else {
+      // The jump is refused, so the audio plays straight on, and the matches show what that leaves.
+      _ = follow(edit draft, line, until)
+    }
+  }
+
   draft.finish()
+}
+
+// Adds the recording up to `until` where the line puts it. Returns false if none of it falls in the
+// track, or if it needs a jump that isn't confirmed.
+fn follow(edit draft: Draft, line: Line, until: Size) -> Bool {
+  claim draft.end == old draft.end and draft.evidence == old draft.evidence
+
+  stretch = line.next_stretch(draft, until) else return false
+  draft.add(stretch)
 }
 
 // Where a fit puts each sample. Every boundary is rounded from the line itself, and not from the
