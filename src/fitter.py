@@ -35,8 +35,10 @@ CONFIRMATIONS = 3
 LASTING_MATCHES = 10
 
 # A new match is compared with this many of the latest, so a clock that wanders slowly doesn't seem
-# to jump. Two runs are compared by more, so that noise doesn't keep them apart.
+# to jump.
 RECENT_MATCHES = 5
+
+# The most matches by which the end of one run is compared with the start of the next.
 EDGE_MATCHES = 25
 
 # How many unexplained matches in a row are remembered, in case later ones agree with them.
@@ -65,13 +67,34 @@ class Run:
         # The mean of the two middle offsets might suit neither of them.
         return median_low(self.offsets)
 
+    def center(self):
+        return median_low(point.guest for point in self.points)
+
     def extend(self, later):
         self.points += later.points
         self.offsets += later.offsets
 
     def continues_in(self, later, tolerance):
-        ending, beginning = self.offsets[-EDGE_MATCHES:], later.offsets[:EDGE_MATCHES]
-        return abs(median_low(ending) - median_low(beginning)) <= tolerance
+        """A few matches at the boundary see past a wandering clock, and many see past noise."""
+        return any(
+            abs(median_low(self.offsets[-count:]) - median_low(later.offsets[:count])) <= tolerance
+            for count in (CONFIRMATIONS, EDGE_MATCHES)
+        )
+
+    def slides_into(self, later):
+        """Whether a ramp fits the matches around the boundary twice as well as a step does."""
+        before = Run(self.points[-RECENT_MATCHES:], self.offsets[-RECENT_MATCHES:])
+        after = Run(later.points[:RECENT_MATCHES], later.offsets[:RECENT_MATCHES])
+        rise, span = after.offset() - before.offset(), after.center() - before.center()
+
+        # Both errors are multiplied by span, to keep them whole.
+        step_error = ramp_error = 0
+        for side in (before, after):
+            level, center = side.offset(), side.center()
+            for point, offset in zip(side.points, side.offsets):
+                step_error += abs((offset - level) * span)
+                ramp_error += abs((offset - level) * span - (point.guest - center) * rise)
+        return 2 * ramp_error < step_error
 
 
 class Candidate:
@@ -133,7 +156,7 @@ def lasting_runs(runs, scaled_tolerance, tolerance):
     for run in runs:
         while kept and run is not None:
             previous = kept[-1]
-            if previous.continues_in(run, scaled_tolerance):
+            if previous.continues_in(run, scaled_tolerance) or previous.slides_into(run):
                 previous.extend(run)
                 run = kept.pop()
             elif len(kept) > 1 and is_burst(kept[-2], previous, run, scaled_tolerance):

@@ -80,6 +80,11 @@ test "matches that would put the audio out of order are bad, however well they a
   expect jumps([0, 0, 0, 0, 0, -3_000_000, -3_000_000, -3_000_000]) == []
 }
 
+test "a clock that changes speed gradually doesn't jump, even if it ends up far off" {
+  bend = each(1, 2, 3, -3)
+  expect fit(drifting(List.filled_by(60, i => bend * (i - 30) * (i - 30)))).jumps == []
+}
+
 test "any matches get a fit" (first: Match, rest: List<Match>, nominal: Rate, tolerance: Positive) {
   _ = Fitter.fit([first] + rest, nominal, tolerance)
 }
