@@ -31,7 +31,8 @@ fn read_input(file: cli.File?) -> List<u8> {
   reader.read_all()
 }
 
-fn run(options: Options) {
+// Returns the exit code for a plan that was written.
+fn run(options: Options) -> u8 {
   input = read_input(options.file) catch e { fail Failure.bad_input("{e}") }
   recordings = episode.read(input) catch e { fail Failure.bad_input(e.message) }
   tolerance = in_samples(options.tolerance, recordings.host.sample_rate)
@@ -41,6 +42,15 @@ fn run(options: Options) {
   io.write_stdout(json.pretty(json.encode(planned)) + "\n") catch e {
     fail Failure.output_lost("the output is incomplete: {e}")
   }
+
+  var exit_code: u8 = 0
+  for guest in planned.guests {
+    if guest.concern is some(concern) {
+      exit_code = report(1, "check the plan for {json.quote(guest.name)}: {concern.message}")
+    }
+  }
+
+  exit_code
 }
 
 fn report(exit_code: u8, message: Str) -> u8 {
@@ -50,11 +60,9 @@ fn report(exit_code: u8, message: Str) -> u8 {
 fn main() -> u8 {
   options = cli.read<Options>("driftplan") catch e { return cli.report(e) }
   run(options) catch failure {
-    return match failure {
+    match failure {
       :bad_input(message) => report(2, message)
       :output_lost(message) => report(3, message)
     }
   }
-
-  0
 }

@@ -36,6 +36,15 @@ test "the tolerance is rounded up to whole samples" with scenarios {
   })
 }
 
+test "a doubtful plan is still written, with a warning and exit code 1" with scenarios {
+  with_tool(() => {
+    doubtful = run_command("", input: episode_json(drifting([0, 0, 0, 0, 0, 9000, 9000])))
+    expect doubtful.exit_code == 1 and doubtful.stdout.contains(`"concern": "poor_fit"`)
+    expect doubtful.stderr
+      == "driftplan: check the plan for \"ann\": too few of the matches are in step\n"
+  })
+}
+
 fn refused(message: Str) -> CommandResult {
   CommandResult { exit_code: 2, stderr: "driftplan: {message}\n" }
 }

@@ -4,6 +4,7 @@ import ./episode { Episode, Guest, Host, Match }
 import ./evidence { Evidence }
 import ./fitter { Fitter, Positive, Rate }
 import ./layout
+import ./review { Concern, MatchResult, Status }
 import ./segment { Action, Reason, Segment, is_nearest }
 import ./track { Cursor, Track }
 
@@ -17,6 +18,7 @@ pub data Plan {
 pub data GuestPlan {
   name: Text,
   drift_ppm: F64,
+  concern: Concern?,
   segments: List<Correction>,
   matches: List<MatchResult>,
 }
@@ -29,13 +31,6 @@ pub data Correction {
   output_start: Size,
   output_samples: Size,
 }
-
-pub data MatchResult { host: Size, guest: Size, error_samples: Int, status: Status }
-
-pub type Status =
-  | in_step  // within the tolerance
-  | off      // beyond it
-  | skipped  // in audio that the plan leaves out
 
 pub Plan is Json
 
@@ -72,11 +67,13 @@ fn for_guest(guest: Guest, host: Host, tolerance: Positive) -> GuestPlan {
   fit = Fitter.fit(guest.matches, nominal, tolerance)
   end = Cursor { guest: guest.samples, output: host.samples }
   track = layout.lay_out(fit, end, Evidence { matches: guest.matches, tolerance })
+  matches = guest.matches.map(pair => match_result(track, pair, tolerance))
   GuestPlan {
     name: guest.name,
     drift_ppm: drift_ppm(fit.rate, nominal),
+    concern: review.concern(matches, tolerance),
     segments: track.segments.map(segment => correction(segment)),
-    matches: guest.matches.map(pair => match_result(track, pair, tolerance)),
+    matches,
   }
 }
 
