@@ -1,4 +1,6 @@
 // These tests call the real Python.
+import random
+import ./episode { SampleRate }
 import ./helpers { drifting }
 
 const host = Host { sample_rate: 48_000, samples: 30_000_000 }
@@ -25,4 +27,80 @@ test "a match in skipped audio is measured from the cut" {
   stray = Match { host: 29_999_000, guest: 30_900_000 }
   expect planned(drifting([0, 0, 0]) + [stray]).matches[3]
     == MatchResult { host: 29_999_000, guest: 30_900_000, error_samples: 1000, status: :skipped }
+}
+
+test "a dropout's silence is as long as the audio that was lost" {
+  plan = planned(drifting([0, 0, 0, 4800, 4800, 4800]))
+  expect plan.segments.filter(each => each.reason == :dropout) == [
+    Correction {
+      action: :silence,
+      reason: :dropout,
+      guest_start: 3_500_000,
+      guest_samples: 0,
+      output_start: 3_505_350,
+      output_samples: 4800,
+    },
+  ]
+  expect errors(plan) == [0, 0, 0, 0, 0, 0]
+}
+
+// Makes up an hour's recording whose drift and dropouts are known. Its 120 matches are up to 1 ms
+// off, and every seventh is plain wrong.
+test "known drift and dropouts are recovered from noisy matches" {
+  var rng = random.new(u64(each(0..20)))
+  sample_rate: SampleRate = each(16_000, 44_100, 96_000)
+  ppm = rng.between(-300, 300)
+  losses = List.filled_by(rng.below(4), _ => rng.between(960, 96_000))
+  start = rng.between(-96_000, 96_000)
+
+  var matches = List<Match>()
+  for i in 0..120 {
+    guest = (30 * i + rng.between(10, 25)) * Int(sample_rate)
+    elapsed = guest / Int(sample_rate) * 48_000 * 1_000_000 / (1_000_000 + ppm)
+    mistake = if i % 7 == 3 { rng.between(1000, 200_000) * (1 - i % 2 * 2) } else { 0 }
+    lost = losses.first_items(i / 30).sum()
+    matches.push(Match { guest, host: start + elapsed + lost + rng.between(-48, 48) + mistake })
+  }
+
+  plan = for_guest(
+    Guest { name: "ann", sample_rate, samples: 3600 * Int(sample_rate), matches },
+    Host { sample_rate: 48_000, samples: 3610 * 48_000 },
+    240,
+  )
+
+  expect (plan.drift_ppm - F64(ppm)).abs() < 1.0 and plan.concern is none
+  jumps = plan.segments.filter(each => each.reason is :dropout | :host_gap)
+  expect jumps.size == losses.size
+  for i, jump in jumps { expect (jump.output_samples - losses[i]).abs() <= 96 }
+  for i, reported in plan.matches { expect (reported.status == :in_step) == (i % 7 != 3) }
+}
+
+test "any valid guest gets a plan" (
+  first: Match,
+  rest: List<Match>,
+  rates: (SampleRate, SampleRate),
+  spare: (u8, u8),
+  tolerance: Positive,
+) {
+  matches = [first] + rest
+  guest_samples = Size.of((matches.map(pair => pair.guest).max() else 0) + 1 + spare.0) else return
+  host_samples = Size.of((matches.map(pair => pair.host).max() else 0) + 1 + spare.1) else return
+  guest = Guest { name: "ann", sample_rate: rates.0, samples: guest_samples, matches }
+  plan = for_guest(guest, Host { sample_rate: rates.1, samples: host_samples }, tolerance)
+  expect json.encode(plan.drift_ppm) != "null" and plan.matches.size == matches.size
+}
+
+// Short steps and a few shifts give ties, repeats and many jumps, some of them impossible.
+test "a crowd of small jumps gets a plan" (steps: List<(u8, u8, i8)>) {
+  var matches: List<Match> = [Match { host: 200, guest: 0 }], guest = 0
+  for (count, gap, shift) in steps {
+    for _ in 0..count % 5 {
+      guest += gap % 40
+      matches.push(Match { guest, host: 200 + guest + shift })
+    }
+  }
+
+  recording = Guest { name: "ann", sample_rate: 8000, samples: guest + 1, matches }
+  plan = for_guest(recording, Host { sample_rate: 8000, samples: guest + 400 }, 2)
+  expect plan.matches.size == matches.size
 }
