@@ -4,6 +4,7 @@
 - **How many matches are "several"?** Three, at different places in the guest's recording.
 - **What is the planned track length?** The host's length, at the host's sample rate. Guest audio from before the host started or after the host stopped has no place there, so the plan lists it as skipped.
 - **What if a lasting jump goes the other way,** as when the host lost audio? No silence can mend that. The plan skips as much of the guest's audio, on the same evidence as a dropout. That keeps the guest in step, but it may cut speech.
+- **Can a guest's clock change speed?** Each guest gets one rate. A clock that wanders by more than the tolerance leaves matches off, which raises a concern, and one that wanders by several times as much may also get a false jump.
 
 ## Rules that must always hold
 1. My corrected track is exactly as long as planned: its segments are whole samples, and they add up with no gap or overlap.
@@ -11,3 +12,14 @@
 3. Nothing that I recorded disappears unless the plan lists it as skipped.
 4. No silence or cut is put in the middle of my track unless three later matches confirm that same jump. One bad match never causes one.
 5. I'm told the error at every match, and it's the error that the listed segments really leave.
+
+## Other rules
+- A guest needs at least one match, and a name that no other guest has. A match outside either recording is refused, and so is a sample rate of 0 or one that doesn't fit in 32 bits. Unknown JSON fields are ignored.
+- One match gives an offset at the stated sample rates. Two can show up to 1,000 ppm of drift, and three that agree can show any amount.
+- A repeated match counts once, but is reported each time.
+- A jump needs two agreeing matches before it, and has to exceed the tolerance. If drift alone explains the matches about as well, there's no jump, which can hide a small dropout where matches are few or far apart.
+- A jump that's undone within nine matches is taken for bad matches, unless they're as many as those on both sides together.
+- If two groups of matches could both be right only with audio out of order, the smaller group is taken for bad matches.
+- The tolerance is rounded up to whole samples at the host's rate.
+- A match in skipped audio has its error measured from the cut, and doesn't count toward a concern.
+- `poor_fit` means that over a quarter of the matches are off, or that all are skipped. `lasting_error` means that three in a row are off, each within the tolerance of the middle one's error.
