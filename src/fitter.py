@@ -10,7 +10,7 @@ from collections import deque
 from fractions import Fraction
 from itertools import combinations, pairwise
 from math import ceil
-from statistics import median, median_low
+from statistics import median, median_high, median_low
 from typing import NamedTuple
 
 from stet import Fit, Jump, Match, Rate
@@ -75,10 +75,14 @@ class Run:
         self.offsets += later.offsets
 
     def continues_in(self, later, tolerance):
-        """A few matches at the boundary see past a wandering clock, and many see past noise."""
+        """A few matches at the boundary see past a wandering clock, and many see past noise.
+
+        Either middle offset will do. In a run of two, one of them may be a lone bad match.
+        """
         return any(
-            abs(median_low(self.offsets[-count:]) - median_low(later.offsets[:count])) <= tolerance
+            abs(middle(self.offsets[-count:]) - median_low(later.offsets[:count])) <= tolerance
             for count in (CONFIRMATIONS, EDGE_MATCHES)
+            for middle in (median_low, median_high)
         )
 
     def slides_into(self, later):

@@ -23,6 +23,21 @@ test "one bad match changes nothing, wherever it is" {
   expect fit(drifting(shifts)) == only_drift
 }
 
+// The bad match is just beyond the tolerance, so it agrees with a good one that's a little off.
+test "one bad match causes no jump, even where a noisy neighbor agrees with it" {
+  var shifts = List.filled(each(6, 40), 0)
+  bad = each(1, 2, 3, shifts.size - 2)
+  sign = each(1, -1)
+  shifts[bad] = 280 * sign
+  shifts[bad + each(-1, 1)] = 48 * sign
+  expect fit(drifting(shifts)).jumps == []
+}
+
+test "a bad first match causes no jump, even if the second agrees with it" {
+  sign = each(1, -1)
+  expect fit(drifting([241 * sign, sign] + List.filled(38, 0))) == only_drift
+}
+
 test "the order of the matches doesn't matter, and nor do repeats" {
   matches = drifting([0, 0, 9000, 0, 0])
   expect fit(matches.reversed() + List.filled(9, matches[2])) == only_drift
