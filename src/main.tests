@@ -3,6 +3,14 @@ import server/scenarios { CommandResult, run_command, start_command }
 import ./episode { Episode, Guest, Host, Match }
 import ./helpers { drifting }
 
+fn guest_named(name: Str, matches: [Match]) -> Guest {
+  Guest { name, sample_rate: 48_000, samples: 13_000_000, matches }
+}
+
+fn json_with_guests(guests: [Guest]) -> Text {
+  json.encode(Episode { host: Host { sample_rate: 48_000, samples: 13_100_000 }, guests })
+}
+
 fn episode_json(matches: [Match]) -> Text {
   guest = Guest { name: "ann", sample_rate: 48_000, samples: 10_000_000, matches }
   json.encode(Episode { host: Host { sample_rate: 48_000, samples: 10_006_000 }, guests: [guest] })
@@ -36,12 +44,46 @@ test "the tolerance is rounded up to whole samples" with scenarios {
   })
 }
 
+test "the tolerance is counted at the host's sample rate, whatever a guest's is" with scenarios {
+  with_tool(() => {
+    guest = Guest { ..guest_named("ann", drifting([0, 0, 0])), sample_rate: each(8000, 96_000) }
+    output = run_command("", input: json_with_guests([guest])).stdout
+    expect output.contains(`"sample_rate": 48000,`) and output.contains(`"tolerance_samples": 240,`)
+  })
+}
+
 test "a doubtful plan is still written, with a warning and exit code 1" with scenarios {
   with_tool(() => {
     doubtful = run_command("", input: episode_json(drifting([0, 0, 0, 0, 0, 9000, 9000])))
     expect doubtful.exit_code == 1 and doubtful.stdout.contains(`"concern": "poor_fit"`)
     expect doubtful.stderr
       == "driftplan: check the plan for \"ann\": too few of the matches are in step\n"
+  })
+}
+
+test "each doubtful guest gets a warning, wherever they come in the episode" with scenarios {
+  with_tool(() => {
+    steady = guest_named("ann", drifting([0, 0, 0]))
+    poor = guest_named("bo", drifting([0, 0, 0, 0, 0, 9000, 9000]))
+    lasting = guest_named("cy", drifting([0, 0, 0, 0, 0, 9000, 9000, 9000, 0, 0, 0, 0]))
+    poor_warning = "driftplan: check the plan for \"bo\": too few of the matches are in step\n"
+    lasting_warning = "driftplan: check the plan for \"cy\": "
+      + "three matches in a row are off by about the same amount\n"
+
+    last = run_command("", input: json_with_guests([steady, poor]))
+    expect last.exit_code == 1 and last.stderr == poor_warning
+    both = run_command("", input: json_with_guests([lasting, poor, steady]))
+    expect both.exit_code == 1 and both.stderr == lasting_warning + poor_warning
+    expect json.decode<plan.Plan>(both.stdout).guests.map(each => (each.name, each.concern))
+      == [("cy", :lasting_error), ("bo", :poor_fit), ("ann", none)]
+  })
+}
+
+test "an episode with no guests has an empty plan" with scenarios {
+  with_tool(() => {
+    empty = `{"sample_rate":48000,"samples":13100000,"tolerance_samples":240,"guests":[]}`
+    expect run_command("", input: json_with_guests([]))
+      == CommandResult { stdout: json.pretty(empty) + "\n" }
   })
 }
 
