@@ -44,6 +44,51 @@ test "a dropout's silence is as long as the audio that was lost" {
   expect errors(plan) == [0, 0, 0, 0, 0, 0]
 }
 
+fn interruptions(plan: GuestPlan) -> List<Correction> {
+  plan.segments.filter(each => each.reason is :dropout | :host_gap)
+}
+
+// The guest records `cut` samples that the host lacks, somewhere between the third match and the
+// fourth. Apart from those, the two are 1,000,000 samples apart.
+test "a host gap of any length is skipped, and spares the matches on both sides" {
+  cut = each(4800, 900_000, 3_000_000, 20_000_000)
+  plan = planned(List.filled_by(6, i => {
+    Match { host: (i + 1) * 1_000_000, guest: (i + 1) * 1_000_000 + if i < 3 { 0 } else { cut } }
+  }))
+
+  expect interruptions(plan) == [
+    Correction {
+      action: :skip,
+      reason: :host_gap,
+      guest_start: 3_500_000,
+      guest_samples: cut,
+      output_start: 3_500_000,
+      output_samples: 0,
+    },
+  ]
+  expect plan.matches.all(each => each.status == :in_step and each.error_samples == 0)
+}
+
+test "a host gap fits exactly between matches that touch it, at any sample rate" {
+  (sample_rate, step): (SampleRate, Int) = each((48_000, 6), (96_000, 12), (8000, 1))
+  cut = 100_000 * step
+  matches = [0, 100_000, 199_999, 200_001, 300_000, 400_000].map(tick => Match {
+    host: 6 * tick,
+    guest: step * tick + if tick < 200_000 { 0 } else { cut },
+  })
+
+  plan = for_guest(Guest { name: "ann", sample_rate, samples: 6 * cut, matches }, host, 240)
+  expect interruptions(plan).map(each => (each.guest_start, each.guest_samples))
+    == [(200_000 * step, cut)]
+  expect errors(plan) == [0, 0, 0, 0, 0, 0]
+}
+
+test "the matches that confirm a jump may use all of the tolerance" {
+  sign = each(1, -1)
+  shifts = List.filled(12, 0) + [9000, 9000 + 240 * sign, 9000]
+  expect interruptions(planned(drifting(shifts))).map(each => each.output_samples) == [9000]
+}
+
 // Makes up an hour's recording whose drift and dropouts are known. Its 120 matches are up to 1 ms
 // off, and every seventh is plain wrong.
 test "known drift and dropouts are recovered from noisy matches" {
@@ -69,7 +114,7 @@ test "known drift and dropouts are recovered from noisy matches" {
   )
 
   expect (plan.drift_ppm - F64(ppm)).abs() < 1.0 and plan.concern is none
-  jumps = plan.segments.filter(each => each.reason is :dropout | :host_gap)
+  jumps = interruptions(plan)
   expect jumps.size == losses.size
   for i, jump in jumps { expect (jump.output_samples - losses[i]).abs() <= 96 }
   for i, reported in plan.matches { expect (reported.status == :in_step) == (i % 7 != 3) }
