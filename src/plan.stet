@@ -5,6 +5,7 @@ import ./evidence { Evidence }
 import ./fitter { Fitter, Positive, Rate }
 import ./layout
 import ./review { Concern, MatchResult, Status }
+import ./rules
 import ./segment { Action, Reason, Segment, is_nearest }
 import ./track { Cursor, Track }
 
@@ -46,13 +47,10 @@ pub fn for_episode(episode: Episode, tolerance: Positive) -> Plan {
 
 fn for_guest(guest: Guest, host: Host, tolerance: Positive) -> GuestPlan {
   // The rules of a Track still hold of what's written.
-  claim result.segments.sum(each => each.output_samples) == host.samples
-  claim result.segments.sum(each => each.guest_samples) == guest.samples
-  claim every later in 0..result.segments.size {
-    every earlier in 0..later {
-      result.segments[earlier].guest_start + result.segments[earlier].guest_samples
-        <= result.segments[later].guest_start
-    }
+  claim rules.covers_everything(result.segments, guest, host)
+  claim rules.is_in_recorded_order(result.segments)
+  claim every each in result.segments {
+    rules.has_true_action(each) and rules.has_true_reason(each, host)
   }
 
   // Every match is reported, with the error that the written segments leave.

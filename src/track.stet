@@ -28,6 +28,9 @@ pub type Track {
     }
   }
 
+  // A segment's reason says where in the track it is.
+  claim every segment in @segments { is_in_place(segment, @end) }
+
 // A track that is built as far as `at`.
 pub type Draft {
   pub readonly end: Cursor,
@@ -42,7 +45,7 @@ pub type Draft {
   claim is_in_recorded_order(@segments)
   claim every segment in @segments { segment.guest.end <= @at.guest }
   claim has_confirmed_jumps(@segments, @evidence)
-  claim every segment in @segments { may_precede_audio(segment) }
+  claim every segment in @segments { may_precede_audio(segment) and is_in_place(segment, @end) }
 
 // The first segment starts at zero, each other where the one before it ends, and the last ends at
 // `end`.
@@ -76,6 +79,15 @@ spec fn has_confirmed_jumps(segments: [Segment], evidence: Evidence) -> Bool {
 
 spec fn may_precede_audio(segment: Segment) -> Bool {
   segment.output.start == 0 or segment.reason is :drift | :dropout | :host_gap
+}
+
+spec fn is_in_place(segment: Segment, end: Cursor) -> Bool {
+  match segment.reason {
+    :drift => true
+    :late_start | :before_host => segment.output.start == 0 and segment.output.end < end.output
+    :dropout | :host_gap => segment.output.start > 0 and segment.output.end < end.output
+    :early_end | :after_host => segment.output.end == end.output
+  }
 }
 
 // `end` has the length of the guest's recording, and the planned length of the track.
