@@ -1,12 +1,12 @@
 // The correction list, in the shape that it's written in.
 import json { Json }
 import ./episode { Episode, Guest, Host, Match }
-import ./evidence { Evidence }
+import ./evidence { Evidence, is_confirmed }
 import ./fitter { Fitter, Positive, Rate }
 import ./layout
 import ./review { Concern, MatchResult, Status }
 import ./rules
-import ./segment { Action, Reason, Segment, is_nearest }
+import ./segment { Action, Reason, Segment, Stretch, is_nearest }
 import ./track { Cursor, Track }
 
 pub data Plan {
@@ -53,6 +53,8 @@ fn for_guest(guest: Guest, host: Host, tolerance: Positive) -> GuestPlan {
     rules.has_true_action(each) and rules.has_true_reason(each, host)
   }
 
+  claim rules.has_confirmed_gaps(result.segments, guest.matches, host.samples, tolerance)
+
   // Every match is reported, with the error that the written segments leave.
   claim result.matches.size == guest.matches.size
   claim every i, reported in result.matches {
@@ -70,7 +72,7 @@ fn for_guest(guest: Guest, host: Host, tolerance: Positive) -> GuestPlan {
     name: guest.name,
     drift_ppm: drift_ppm(fit.rate, nominal),
     concern: review.concern(matches, tolerance),
-    segments: track.segments.map(segment => correction(segment)),
+    segments: corrections(track),
     matches,
   }
 }
@@ -84,6 +86,9 @@ spec fn leaves_error(correction: Correction, reported: MatchResult) -> Bool {
 }
 
 fn match_result(track: Track, pair: Match, tolerance: Positive) -> MatchResult {
+  claim result.host == pair.host and result.guest == pair.guest
+  claim any segment in track.segments { leaves_error(correction(segment), result) }
+
   segment = track.segment_at(pair.guest)
   error = Int(segment.error_at(pair))
   status: Status = if segment.reason.action == :skip {
@@ -103,6 +108,36 @@ fn drift_ppm(fitted: Rate, nominal: Rate) -> F64 {
   speed = F64(fitted.guest) / F64(fitted.host) * F64(nominal.host) / F64(nominal.guest)
   ppm = ((speed - 1.0) * 1e9).round() / 1e3
   if ppm == 0.0 { 0.0 } else { ppm }  // Never write -0.
+}
+
+fn corrections(track: Track) -> List<Correction> {
+  claim result == track.segments.map(segment => correction(segment))
+  claim rules.has_confirmed_gaps(
+    result, track.evidence.matches, track.end.output, track.evidence.tolerance,
+  )
+
+  prove every i in 1..track.segments.size {
+    if track.segments[i].reason == :drift {
+      if is_confirmed(track.segments[i - 1], track.segments[i], track.evidence) {
+        rules.is_confirmed(
+          correction(track.segments[i - 1]),
+          correction(track.segments[i]),
+          track.evidence.matches,
+          track.evidence.tolerance,
+        )
+      }
+    }
+  } by {
+    stays_confirmed(track.segments[i - 1], track.segments[i], track.evidence)
+  }
+
+  track.segments.map(segment => correction(segment))
+}
+
+proof fn stays_confirmed(gap: Segment, next: Stretch, evidence: Evidence) {
+  claim if is_confirmed(gap, next, evidence) {
+    rules.is_confirmed(correction(gap), correction(next), evidence.matches, evidence.tolerance)
+  }
 }
 
 fn correction(segment: Segment) -> Correction {

@@ -1,6 +1,6 @@
 // The rules in NOTES.md, as they apply to the plan that's written. They use only its fields and
 // the input, and none of the code that makes a plan, so that a slip there can't change them too.
-import ./episode { Guest, Host }
+import ./episode { Guest, Host, Match }
 import ./plan { Correction }
 
 // Each segment starts where the one before it ends, in both the recording and the track. Together
@@ -42,6 +42,50 @@ pub spec fn has_true_reason(each: Correction, host: Host) -> Bool {
     :host_gap => each.action == :skip and not is_at_start and not is_at_end
     :after_host => each.action == :skip and is_at_end
   }
+}
+
+// Whatever its reason, a silence or a skip in the middle of the track is followed by a stretch with
+// three matches, at different places, that need it.
+pub spec fn has_confirmed_gaps(
+  segments: [Correction],
+  matches: [Match],
+  track_samples: Int,
+  tolerance: Int,
+) -> Bool {
+  every i, gap in segments {
+    if gap.action != :resample and gap.output_start > 0 and output_end(gap) < track_samples {
+      i + 1 < segments.size and is_confirmed(gap, segments[i + 1], matches, tolerance)
+    }
+  }
+}
+
+pub spec fn is_confirmed(
+  gap: Correction,
+  next: Correction,
+  matches: [Match],
+  tolerance: Int,
+) -> Bool {
+  next.action == :resample and any middle in matches {
+    needs_gap(middle, gap, next, tolerance)
+      and matches.any(pair => pair.guest < middle.guest and needs_gap(pair, gap, next, tolerance))
+      and matches.any(pair => pair.guest > middle.guest and needs_gap(pair, gap, next, tolerance))
+  }
+}
+
+// The match is in step with the gap there, and would be off if the audio had played straight on.
+pub spec fn needs_gap(pair: Match, gap: Correction, next: Correction, tolerance: Int) -> Bool {
+  next.guest_start <= pair.guest < guest_end(next)
+    and (heard_at(pair, next, next) - pair.host).abs() <= tolerance
+    and (heard_at(pair, gap, next) - pair.host).abs() > tolerance
+}
+
+// The nearest sample to the guest's moment, if the audio plays from the start of `origin` at the
+// speed of `stretch`.
+spec fn heard_at(pair: Match, origin: Correction, stretch: Correction) -> Int {
+  taken = stretch.guest_samples
+  if taken == 0 { return origin.output_start }
+  origin.output_start
+    + (2 * (pair.guest - origin.guest_start) * stretch.output_samples + taken) / (2 * taken)
 }
 
 spec fn guest_end(each: Correction) -> Int { each.guest_start + each.guest_samples }

@@ -72,7 +72,9 @@ spec fn is_in_recorded_order(segments: [Segment]) -> Bool {
 spec fn has_confirmed_jumps(segments: [Segment], evidence: Evidence) -> Bool {
   every i in 0..segments.size {
     if segments[i].reason is :dropout | :host_gap {
-      i + 1 < segments.size and is_confirmed(segments[i], segments[i + 1], evidence)
+      i + 1 < segments.size
+        and segments[i + 1].reason == :drift
+        and is_confirmed(segments[i], segments[i + 1], evidence)
     }
   }
 }
