@@ -6,7 +6,7 @@ import ./fitter { Fitter, Positive, Rate }
 import ./layout
 import ./review { Concern, MatchResult, Status }
 import ./rules
-import ./segment { Action, Reason, Segment, Stretch, is_nearest }
+import ./segment { Action, Reason, Segment, Stretch }
 import ./track { Cursor, Track }
 
 pub data Plan {
@@ -37,6 +37,15 @@ pub Plan is Json
 
 // `tolerance` is how far off a good match may be, in the host's samples.
 pub fn for_episode(episode: Episode, tolerance: Positive) -> Plan {
+  claim result.sample_rate == episode.host.sample_rate and result.samples == episode.host.samples
+  claim result.tolerance_samples == tolerance
+
+  // Each guest gets their own plan, in the order given.
+  claim result.guests.size == episode.guests.size
+  claim every i, guest in episode.guests {
+    rules.is_plan_for(result.guests[i], guest, episode.host, tolerance)
+  }
+
   Plan {
     sample_rate: episode.host.sample_rate,
     samples: episode.host.samples,
@@ -46,21 +55,14 @@ pub fn for_episode(episode: Episode, tolerance: Positive) -> Plan {
 }
 
 fn for_guest(guest: Guest, host: Host, tolerance: Positive) -> GuestPlan {
-  // The rules of a Track still hold of what's written.
-  claim rules.covers_everything(result.segments, guest, host)
-  claim rules.is_in_recorded_order(result.segments)
-  claim every each in result.segments {
-    rules.has_true_action(each) and rules.has_true_reason(each, host)
-  }
+  claim rules.is_plan_for(result, guest, host, tolerance)
 
-  claim rules.has_confirmed_gaps(result.segments, guest.matches, host.samples, tolerance)
-
-  // Every match is reported, with the error that the written segments leave.
-  claim result.matches.size == guest.matches.size
-  claim every i, reported in result.matches {
-    reported.host == guest.matches[i].host
-      and reported.guest == guest.matches[i].guest
-      and any each in result.segments { leaves_error(each, reported) }
+  // Python is asked about this guest, at the same tolerance.
+  claim before Fitter.fit(asked_matches, asked_rate, asked_tolerance) {
+    asked_matches == guest.matches
+      and asked_rate.host == host.sample_rate
+      and asked_rate.guest == guest.sample_rate
+      and asked_tolerance == tolerance
   }
 
   nominal = Rate { host: host.sample_rate, guest: guest.sample_rate }
@@ -77,17 +79,11 @@ fn for_guest(guest: Guest, host: Host, tolerance: Positive) -> GuestPlan {
   }
 }
 
-// Whether the correction takes the guest's moment to `error_samples` after the host's.
-spec fn leaves_error(correction: Correction, reported: MatchResult) -> Bool {
-  into_guest = reported.guest - correction.guest_start
-  into_output = reported.host + reported.error_samples - correction.output_start
-  0 <= into_guest < correction.guest_samples
-    and is_nearest(into_output, into_guest * correction.output_samples, correction.guest_samples)
-}
-
 fn match_result(track: Track, pair: Match, tolerance: Positive) -> MatchResult {
   claim result.host == pair.host and result.guest == pair.guest
-  claim any segment in track.segments { leaves_error(correction(segment), result) }
+  claim any segment in track.segments {
+    rules.leaves_result(correction(segment), result, tolerance)
+  }
 
   segment = track.segment_at(pair.guest)
   error = Int(segment.error_at(pair))

@@ -1,11 +1,23 @@
 // The rules in NOTES.md, as they apply to the plan that's written. They use only its fields and
 // the input, and none of the code that makes a plan, so that a slip there can't change them too.
 import ./episode { Guest, Host, Match }
-import ./plan { Correction }
+import ./plan { Correction, GuestPlan }
+import ./review { MatchResult }
+import ./segment { is_nearest }
+
+// `tolerance` is how far off a good match may be, in the host's samples.
+pub spec fn is_plan_for(plan: GuestPlan, guest: Guest, host: Host, tolerance: Int) -> Bool {
+  plan.name == guest.name
+    and covers_everything(plan.segments, guest, host)
+    and is_in_recorded_order(plan.segments)
+    and plan.segments.all(each => has_true_action(each) and has_true_reason(each, host))
+    and has_confirmed_gaps(plan.segments, guest.matches, host.samples, tolerance)
+    and reports_every_match(plan, guest.matches, tolerance)
+}
 
 // Each segment starts where the one before it ends, in both the recording and the track. Together
 // they cover the whole of each.
-pub spec fn covers_everything(segments: [Correction], guest: Guest, host: Host) -> Bool {
+spec fn covers_everything(segments: [Correction], guest: Guest, host: Host) -> Bool {
   segments.sum(each => each.output_samples) == host.samples
     and segments.sum(each => each.guest_samples) == guest.samples
     and every i in 0..segments.size {
@@ -14,14 +26,14 @@ pub spec fn covers_everything(segments: [Correction], guest: Guest, host: Host) 
     }
 }
 
-pub spec fn is_in_recorded_order(segments: [Correction]) -> Bool {
+spec fn is_in_recorded_order(segments: [Correction]) -> Bool {
   every later in 0..segments.size {
     every earlier in 0..later { guest_end(segments[earlier]) <= segments[later].guest_start }
   }
 }
 
 // The action is what the lengths call for, so no audio is lost under another name.
-pub spec fn has_true_action(each: Correction) -> Bool {
+spec fn has_true_action(each: Correction) -> Bool {
   match each.action {
     :resample => each.guest_samples > 0 and each.output_samples > 0
     :silence => each.guest_samples == 0 and each.output_samples > 0
@@ -30,7 +42,7 @@ pub spec fn has_true_action(each: Correction) -> Bool {
 }
 
 // The reason suits the action, and the segment's place in the track.
-pub spec fn has_true_reason(each: Correction, host: Host) -> Bool {
+spec fn has_true_reason(each: Correction, host: Host) -> Bool {
   is_at_start = each.output_start == 0
   is_at_end = output_end(each) == host.samples
   match each.reason {
@@ -73,7 +85,7 @@ pub spec fn is_confirmed(
 }
 
 // The match is in step with the gap there, and would be off if the audio had played straight on.
-pub spec fn needs_gap(pair: Match, gap: Correction, next: Correction, tolerance: Int) -> Bool {
+spec fn needs_gap(pair: Match, gap: Correction, next: Correction, tolerance: Int) -> Bool {
   next.guest_start <= pair.guest < guest_end(next)
     and (heard_at(pair, next, next) - pair.host).abs() <= tolerance
     and (heard_at(pair, gap, next) - pair.host).abs() > tolerance
@@ -86,6 +98,28 @@ spec fn heard_at(pair: Match, origin: Correction, stretch: Correction) -> Int {
   if taken == 0 { return origin.output_start }
   origin.output_start
     + (2 * (pair.guest - origin.guest_start) * stretch.output_samples + taken) / (2 * taken)
+}
+
+// The matches come in the order given, each with the error and the status that its segment leaves.
+spec fn reports_every_match(plan: GuestPlan, matches: [Match], tolerance: Int) -> Bool {
+  plan.matches.size == matches.size and every i, reported in plan.matches {
+    reported.host == matches[i].host
+      and reported.guest == matches[i].guest
+      and any each in plan.segments { leaves_result(each, reported, tolerance) }
+  }
+}
+
+// The segment takes the guest's moment to `error_samples` after the host's, and the status agrees.
+pub spec fn leaves_result(each: Correction, reported: MatchResult, tolerance: Int) -> Bool {
+  into_guest = reported.guest - each.guest_start
+  into_output = reported.host + reported.error_samples - each.output_start
+  0 <= into_guest < each.guest_samples
+    and is_nearest(into_output, into_guest * each.output_samples, each.guest_samples)
+    and match reported.status {
+      :in_step => each.action == :resample and reported.error_samples.abs() <= tolerance
+      :off => each.action == :resample and reported.error_samples.abs() > tolerance
+      :skipped => each.action == :skip
+    }
 }
 
 spec fn guest_end(each: Correction) -> Int { each.guest_start + each.guest_samples }
