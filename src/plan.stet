@@ -56,6 +56,7 @@ pub fn for_episode(episode: Episode, tolerance: Positive) -> Plan {
 
 fn for_guest(guest: Guest, host: Host, tolerance: Positive) -> GuestPlan {
   claim rules.is_plan_for(result, guest, host, tolerance)
+  claim result.concern == review.concern(result.matches, tolerance)
 
   // Python is asked about this guest, at the same tolerance.
   claim before Fitter.fit(asked_matches, asked_rate, asked_tolerance) {

@@ -14,9 +14,20 @@ pub table Concern | message: Str {
 
 // Scattered bad matches are normal. Many of them, or several that agree, suggest a wrong plan.
 pub fn concern(results: [MatchResult], tolerance: Size) -> Concern? {
+  // A plan that puts nothing in step never passes, and one with nothing off is never doubted.
+  claim if result is none { results.any(each => each.status == :in_step) }
+  claim if results.any(each => each.status == :in_step) and result is not none {
+    results.any(each => each.status == :off)
+  }
+
   var played = results.filter(each => each.status != :skipped)
   played.sort_by(each => (each.guest, each.host))
   played.dedup()
+  prove every each in played { results.has(each) and each.status != :skipped }
+  prove every each in results { each.status == :skipped or played.has(each) }
+  prove played.is_empty()
+    or played.all(each => each.status == :off)
+    or played.any(each => each.status == :in_step)
 
   if played.is_empty() or 4 * played.count(each => each.status == :off) > played.size {
     return :poor_fit

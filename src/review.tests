@@ -16,10 +16,21 @@ test "a plan that plays none of its matches is a poor fit" {
     == :poor_fit
 }
 
+test "skipped matches count neither for a plan nor against it" {
+  skipped = List.filled_by(9, i => {
+    MatchResult { host: i, guest: 5000 + i, error_samples: 900, status: :skipped }
+  })
+
+  expect concern(results([0]) + skipped, 5) is none
+  expect concern(results([0, 90, 0]) + skipped, 5) == :poor_fit
+}
+
 test "three neighbors that are off together are a concern, in any order" {
   steady = List.filled(9, 0)
   together = results(steady + [90, 95, 100])
   expect concern(together[10..] + together[..10], 5) == :lasting_error
+  expect concern(results([90, 95, 100] + steady), 5) == :lasting_error
+  expect concern(results(steady + [89, 95, 100]), 5) is none
   expect concern(results(steady + [90, 95, 101]), 5) is none
   expect concern(results(steady + [90, 90, 0, 90]), 5) is none
 }

@@ -13,6 +13,7 @@ pub spec fn is_plan_for(plan: GuestPlan, guest: Guest, host: Host, tolerance: In
     and plan.segments.all(each => has_true_action(each) and has_true_reason(each, host))
     and has_confirmed_gaps(plan.segments, guest.matches, host.samples, tolerance)
     and reports_every_match(plan, guest.matches, tolerance)
+    and has_due_concern(plan)
 }
 
 // Each segment starts where the one before it ends, in both the recording and the track. Together
@@ -120,6 +121,16 @@ pub spec fn leaves_result(each: Correction, reported: MatchResult, tolerance: In
       :off => each.action == :resample and reported.error_samples.abs() > tolerance
       :skipped => each.action == :skip
     }
+}
+
+// A plan with no match in step has a concern, so the whole recording is never skipped unnoticed.
+// One that has a match in step, and none off, doesn't.
+spec fn has_due_concern(plan: GuestPlan) -> Bool {
+  if plan.matches.any(each => each.status == :in_step) {
+    plan.concern is none or plan.matches.any(each => each.status == :off)
+  } else {
+    plan.concern is not none
+  }
 }
 
 spec fn guest_end(each: Correction) -> Int { each.guest_start + each.guest_samples }
