@@ -23,7 +23,14 @@ type Failure = bad_input(Text) | output_lost(Text)
 
 // Rounds up, so that it's at least one sample.
 fn in_samples(tolerance: Tolerance, sample_rate: episode.SampleRate) -> Positive? {
+  claim if result is some(samples) { is_in_samples(samples, tolerance, sample_rate) }
+
   Positive.of(try tolerance.micros().mul_div(sample_rate, 1_000_000, :ceiling))
+}
+
+// Whether `samples` is the fewest that last as long as the tolerance.
+spec fn is_in_samples(samples: Int, tolerance: Duration, sample_rate: Int) -> Bool {
+  (samples - 1) * 1_000_000 < tolerance.micros() * sample_rate <= samples * 1_000_000
 }
 
 fn read_input(file: cli.File?) -> List<u8> {
@@ -33,6 +40,20 @@ fn read_input(file: cli.File?) -> List<u8> {
 
 // Returns the exit code for a plan that was written.
 fn run(options: Options) -> u8 {
+  // What's planned is the episode that was read, with the user's tolerance at the host's rate.
+  claim before plan.for_episode(given, samples) {
+    is_in_samples(samples, options.tolerance, given.host.sample_rate)
+      and any episode.read(_) returned read { read == given }
+  }
+
+  // That plan is all that's printed, and the exit code is 1 just when some guest has a concern.
+  claim if succeeds {
+    any plan.for_episode(_, _) returned made {
+      io.printed() == (json.pretty(json.encode(made)) + "\n").bytes
+        and result == if made.guests.any(guest => guest.concern is not none) { 1 } else { 0 }
+    }
+  }
+
   input = read_input(options.file) catch e { fail Failure.bad_input("{e}") }
   recordings = episode.read(input) catch e { fail Failure.bad_input(e.message) }
   tolerance = in_samples(options.tolerance, recordings.host.sample_rate)
@@ -43,8 +64,19 @@ fn run(options: Options) -> u8 {
     fail Failure.output_lost("the output is incomplete: {e}")
   }
 
+  warn_of_concerns(planned.guests)
+}
+
+// Returns the exit code.
+fn warn_of_concerns(guests: [plan.GuestPlan]) -> u8 {
+  claim result == if guests.any(guest => guest.concern is not none) { 1 } else { 0 }
+  claim report.calls.size == guests.count(guest => guest.concern is not none)
+
   var exit_code: u8 = 0
-  for guest in planned.guests {
+  for at, guest in guests {
+    invariant exit_code == if guests[..at].any(each => each.concern is not none) { 1 } else { 0 }
+    invariant report.calls.size == guests[..at].count(each => each.concern is not none)
+
     if guest.concern is some(concern) {
       exit_code = report(1, "check the plan for {json.quote(guest.name)}: {concern.message}")
     }
@@ -58,6 +90,8 @@ fn report(exit_code: u8, message: Str) -> u8 {
 }
 
 fn main() -> u8 {
+  claim every run(_) returned exit_code { result == exit_code }
+
   options = cli.read<Options>("driftplan") catch e { return cli.report(e) }
   run(options) catch failure {
     match failure {
