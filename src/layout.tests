@@ -43,13 +43,12 @@ test "a jump that Python proposes without confirmation is refused, and a later o
   ) == "drift 200>200, drift 200>200, dropout 0>100, drift 600>600"
 }
 
-test "any fit can be laid out" (
-  rate: Rate,
-  offset: Int,
-  jumps: List<(Size, Int)>,
-  end: Cursor,
-  evidence: Evidence,
-) {
-  proposed = jumps.map(((at, moved)) => Jump { at: at % (end.guest + 1), offset: moved })
-  _ = lay_out(Fit { rate, offset, jumps: proposed.sorted_by(jump => jump.at) }, end, evidence)
+test "a jump past the end of the recording changes nothing" {
+  expect with_jumps([(each(1000, 1050), 40)], []) == "drift 1000>1000, early_end 0>100"
+}
+
+test "any fit can be laid out" (fit: Fit, end: Cursor, evidence: Evidence) {
+  _ = lay_out(fit, end, evidence)
+  inside = fit.jumps.map(jump => Jump { ..jump, at: jump.at % (end.guest + 1) })
+  _ = lay_out(Fit { ..fit, jumps: inside.sorted_by(jump => jump.at) }, end, evidence)
 }

@@ -111,7 +111,7 @@ pub fn Draft.has_room_for(self, stretch: Stretch) -> Bool {
 // Adds a stretch, after the silence or the skip that leads up to it. If that would interrupt the
 // audio and the matches don't confirm it, this adds nothing and returns false.
 pub fn Draft.add(edit self, stretch: Stretch) -> Bool {
-  require @has_room_for(stretch)
+  proved require @has_room_for(stretch)
   claim @end == old @end and @evidence == old @evidence
 
   if gap_before(stretch, @at) is some(gap) {
