@@ -66,6 +66,17 @@ fn for_guest(guest: Guest, host: Host, tolerance: Positive) -> GuestPlan {
       and asked_tolerance == tolerance
   }
 
+  // Its answer is laid out as it came, so the claims on `lay_out` hold of what's written.
+  claim any Fitter.fit(_, _, _) returned answer {
+    result.segments == corrections(
+      layout.lay_out(
+        answer,
+        Cursor { guest: guest.samples, output: host.samples },
+        Evidence { matches: guest.matches, tolerance },
+      )
+    )
+  }
+
   nominal = Rate { host: host.sample_rate, guest: guest.sample_rate }
   fit = Fitter.fit(guest.matches, nominal, tolerance)
   end = Cursor { guest: guest.samples, output: host.samples }

@@ -36,7 +36,7 @@ pub type Draft {
   pub readonly end: Cursor,
   pub readonly evidence: Evidence,
   pub readonly at: Cursor,
-  segments: List<Segment>,
+  pub readonly segments: List<Segment>,
 }
   claim @at.guest <= @end.guest and @at.output <= @end.output
   claim @segments.sum(segment => segment.output.size()) == @at.output
@@ -46,6 +46,7 @@ pub type Draft {
   claim every segment in @segments { segment.guest.end <= @at.guest }
   claim has_confirmed_jumps(@segments, @evidence)
   claim every segment in @segments { may_precede_audio(segment) and is_in_place(segment, @end) }
+  claim every segment in @segments { segment.reason is not :early_end | :after_host }
 
 // The first segment starts at zero, each other where the one before it ends, and the last ends at
 // `end`.
@@ -140,6 +141,14 @@ fn gap_before(stretch: Stretch, at: Cursor) -> Segment? {
 // Fills the rest of the track with silence, and skips the rest of the recording.
 pub fn Draft.finish(take self) -> Track {
   claim result.end == old @end and result.evidence == old @evidence
+  claim (old @segments).is_prefix_of(result.segments)
+  claim every segment in result.segments {
+    match segment.reason {
+      :early_end => segment.guest.start == old @at.guest and segment.output.start == old @at.output
+      :after_host => true
+      else => (old @segments).has(segment)
+    }
+  }
 
   Draft { end, evidence, at, segments: added } = take self
   var segments = added
