@@ -1,7 +1,8 @@
 // Turns a fit into whole samples.
 import ./evidence { Evidence }
-import ./fitter { Fit, Offset, Rate }
-import ./segment { Segment, Span, Stretch }
+import ./fitter { Fit }
+import ./line { Line, is_under_a_sample, plays }
+import ./segment { Segment, Span }
 import ./track { Cursor, Draft, Track }
 
 // `end` has the length of the guest's recording, and the planned length of the track.
@@ -63,15 +64,6 @@ spec fn is_proposed(stretch: Segment, fit: Fit) -> Bool {
     or fit.jumps.any(jump => Line { rate: fit.rate, offset: jump.offset }.carries(stretch))
 }
 
-spec fn plays(segment: Segment, audio: Span) -> Bool {
-  segment.reason == :drift and segment.guest.start <= audio.start and audio.end <= segment.guest.end
-}
-
-// The audio wouldn't fill one of the host's samples, or the room wouldn't hold one of the guest's.
-spec fn is_under_a_sample(audio: Int, room: Int, rate: Rate) -> Bool {
-  audio * rate.host < rate.guest or room * rate.guest < rate.host
-}
-
 // Unless its audio hasn't begun or its track is full, the draft has followed the line to `until`.
 spec fn has_reached(draft: Draft, line: Line, until: Int) -> Bool {
   draft.at.output == 0
@@ -113,103 +105,6 @@ fn follow(edit draft: Draft, line: Line, until: Size) -> Bool {
     has_reached(draft, line, until)
   }
 
-  stretch = line.next_stretch(draft, until) else return false
+  stretch = line.next_stretch(draft.at, until, draft.end) else return false
   draft.add(stretch)
-}
-
-// Where a fit puts each sample. Every boundary is rounded from the line itself, and not from the
-// boundary before it, so rounding errors never build up.
-data Line { rate: Rate, offset: Offset }
-
-// How much later `output` is than where the line puts `guest`. To keep it whole, one of the host's
-// samples counts as `rate.guest`, and so one of the guest's counts as `rate.host`.
-spec fn Line.lag(self, guest: Int, output: Int) -> Int {
-  (output - @offset) * @rate.guest - guest * @rate.host
-}
-
-// Whether `output` is the nearest sample to where the line puts `guest`.
-spec fn Line.puts(self, guest: Int, output: Int) -> Bool {
-  -@rate.guest < 2 * @lag(guest, output) <= @rate.guest
-}
-
-// Both ends of the stretch are on the line, to half a sample at the lower of the two rates.
-spec fn Line.carries(self, stretch: Segment) -> Bool {
-  limit = max(@rate.guest, @rate.host)
-  2 * @lag(stretch.guest.start, stretch.output.start).abs() <= limit
-    and 2 * @lag(stretch.guest.end, stretch.output.end).abs() <= limit
-}
-
-// The audio is between `from` and `until` in the recording, and the line puts it between `from` and
-// `end` in the track, where it lasts for a sample or more.
-spec fn Line.has_place_for(self, audio: Span, from: Cursor, until: Int, end: Cursor) -> Bool {
-  from.guest <= audio.start
-    and audio.end <= until
-    and @lag(audio.start, from.output) <= 0
-    and @lag(audio.end, end.output) >= 0
-    and (audio.end - audio.start) * @rate.host >= @rate.guest
-}
-
-fn Line.output_at(self, guest: Size) -> i128 {
-  claim @puts(guest, result)
-
-  @offset + (i128(guest).mul_div(@rate.host, @rate.guest, :half_up) else panic("the product fits"))
-}
-
-fn Line.guest_at(self, output: Size) -> Size {
-  // The line reaches `output` inside the longest recording.
-  proved require @lag(0, output) >= 0 and @lag(1 << 56, output) <= 0
-  claim -@rate.host <= 2 * @lag(result, output) < @rate.host
-  claim never panics
-
-  guest = (output - @offset).mul_div(@rate.guest, @rate.host, :half_up)
-  Size(guest else panic("it's inside the recording"))
-}
-
-// The part of the recording from the draft's cursor to `until` that falls in what's left of the
-// track. It's none if that part is less than a sample.
-fn Line.next_stretch(self, draft: Draft, until: Size) -> Stretch? {
-  proved require until <= draft.end.guest
-  claim if result is some(stretch) { draft.has_room_for(stretch) and @carries(stretch) }
-  claim every audio: Span {
-    if @has_place_for(audio, draft.at, until, draft.end) {
-      result is some(stretch) and plays(stretch, audio)
-    }
-  }
-
-  // It goes on to `until`, unless that would be past the end of the track.
-  claim if result is some(stretch) and stretch.output.end < draft.end.output {
-    stretch.guest.end == until and @puts(until, stretch.output.end)
-  }
-
-  // If the cursor is on the line, it plays straight on from there.
-  claim if @puts(draft.at.guest, draft.at.output) {
-    if result is some(stretch) {
-      stretch.guest.start == draft.at.guest and stretch.output.start == draft.at.output
-    } else {
-      is_under_a_sample(until - draft.at.guest, draft.end.output - draft.at.output, @rate)
-    }
-  }
-
-  first = @output_at(draft.at.guest)
-  last = @output_at(until)
-  if last <= draft.at.output or first >= draft.end.output { return none }
-
-  start = if first >= draft.at.output {
-    Cursor { guest: draft.at.guest, output: Size(first) }
-  } else {
-    Cursor { guest: @guest_at(draft.at.output), output: draft.at.output }
-  }
-
-  end = if last <= draft.end.output {
-    Cursor { guest: until, output: Size(last) }
-  } else {
-    Cursor { guest: @guest_at(draft.end.output), output: draft.end.output }
-  }
-
-  if start.guest >= end.guest or start.output >= end.output { return none }
-  Segment {
-    reason: :drift,
-    guest: Span { start: start.guest, end: end.guest },
-    output: Span { start: start.output, end: end.output },
-  }
 }

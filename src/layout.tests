@@ -1,5 +1,5 @@
 import ./episode { Match }
-import ./fitter { Jump }
+import ./fitter { Jump, Rate }
 import ./helpers { outline }
 
 // Lays out a recording of 1,000 samples on a track of 2,000.

@@ -101,12 +101,14 @@ pub fn Draft.new(end: Cursor, evidence: Evidence) -> Draft {
 }
 
 // Whether the stretch can come next, directly or after one silence or one skip.
-pub fn Draft.has_room_for(self, stretch: Stretch) -> Bool {
-  @at.guest <= stretch.guest.start
-    and @at.output <= stretch.output.start
-    and (@at.guest == stretch.guest.start or @at.output == stretch.output.start)
-    and stretch.guest.end <= @end.guest
-    and stretch.output.end <= @end.output
+pub fn Draft.has_room_for(self, stretch: Stretch) -> Bool { fits_between(stretch, @at, @end) }
+
+pub fn fits_between(stretch: Stretch, at: Cursor, end: Cursor) -> Bool {
+  at.guest <= stretch.guest.start
+    and at.output <= stretch.output.start
+    and (at.guest == stretch.guest.start or at.output == stretch.output.start)
+    and stretch.guest.end <= end.guest
+    and stretch.output.end <= end.output
 }
 
 // Adds a stretch, after the silence or the skip that leads up to it. If that would interrupt the
