@@ -1,9 +1,9 @@
 // Turns a fit into whole samples.
 import ./evidence { Evidence }
-import ./fitter { Fit }
+import ./fitter { Fit, Jump }
 import ./line { Line, is_under_a_sample, plays }
 import ./segment { Segment, Span }
-import ./track { Cursor, Draft, Track }
+import ./track { Cursor, Draft, Track, is_confirmed_jump }
 
 // `end` has the length of the guest's recording, and the planned length of the track.
 pub fn lay_out(fit: Fit, end: Cursor, evidence: Evidence) -> Track {
@@ -32,6 +32,11 @@ pub fn lay_out(fit: Fit, end: Cursor, evidence: Evidence) -> Track {
     }
   }
 
+  // A proposed jump is never refused if the matches confirm it.
+  claim if are_in_order(fit.jumps) {
+    every index in 0..fit.jumps.size { takes_jump(result.segments, fit, index, end, evidence) }
+  }
+
   var draft = Draft.new(end, evidence)
   var line = Line { rate: fit.rate, offset: fit.offset }
   _ = follow(edit draft, line, until: jump_or_end(fit, 0, end))
@@ -45,6 +50,10 @@ pub fn lay_out(fit: Fit, end: Cursor, evidence: Evidence) -> Track {
     }
 
     invariant has_reached(draft, line, jump_or_end(fit, index, end))
+    invariant if are_in_order(fit.jumps) {
+      draft.at.guest <= jump_or_end(fit, index, end)
+        and every done in 0..index { takes_jump(draft.segments, fit, done, end, evidence) }
+    }
 
     until = jump_or_end(fit, index + 1, end)
     moved = Line { ..line, offset: jump.offset }
@@ -62,6 +71,32 @@ pub fn lay_out(fit: Fit, end: Cursor, evidence: Evidence) -> Track {
 spec fn is_proposed(stretch: Segment, fit: Fit) -> Bool {
   Line { rate: fit.rate, offset: fit.offset }.carries(stretch)
     or fit.jumps.any(jump => Line { rate: fit.rate, offset: jump.offset }.carries(stretch))
+}
+
+spec fn are_in_order(jumps: [Jump]) -> Bool {
+  every later in 0..jumps.size {
+    every earlier in 0..later { jumps[earlier].at < jumps[later].at }
+  }
+}
+
+// If the audio plays up to this jump, and the matches confirm it, then its stretch is in the track.
+spec fn takes_jump(
+  segments: [Segment],
+  fit: Fit,
+  index: Size,
+  end: Cursor,
+  evidence: Evidence,
+) -> Bool {
+  jump = fit.jumps.get(index) else return true
+  moved = Line { rate: fit.rate, offset: jump.offset }
+  every before in segments {
+    at = Cursor { guest: before.guest.end, output: before.output.end }
+    if before.reason == :drift and at.guest == jump.at {
+      if moved.next_stretch(at, jump_or_end(fit, index + 1, end), end) is some(next) {
+        if is_confirmed_jump(next, at, evidence) { segments.has(next) }
+      }
+    }
+  }
 }
 
 // Unless its audio hasn't begun or its track is full, the draft has followed the line to `until`.
@@ -92,7 +127,15 @@ fn follow(edit draft: Draft, line: Line, until: Size) -> Bool {
   claim (old draft.segments).is_prefix_of(draft.segments)
   claim if not result { draft == old draft }
   claim every segment in draft.segments {
-    segment.reason != :drift or (old draft.segments).has(segment) or line.carries(segment)
+    segment.reason != :drift
+      or (old draft.segments).has(segment)
+      or (line.carries(segment)
+        and (segment.guest.end == until or segment.output.end == draft.end.output))
+  }
+
+  claim if result { draft.at.guest <= until }
+  claim if line.next_stretch(old draft.at, until, draft.end) is some(next) {
+    if is_confirmed_jump(next, old draft.at, draft.evidence) { draft.segments.has(next) }
   }
 
   claim every audio: Span {

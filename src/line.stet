@@ -63,7 +63,11 @@ fn Line.guest_at(self, output: Size) -> Size {
 // track. It's none if that part is less than a sample.
 pub fn Line.next_stretch(self, from: Cursor, until: Size, end: Cursor) -> Stretch? {
   proved require until <= end.guest
-  claim if result is some(stretch) { fits_between(stretch, from, end) and @carries(stretch) }
+  claim never panics
+  claim if result is some(stretch) {
+    fits_between(stretch, from, end) and stretch.guest.end <= until and @carries(stretch)
+  }
+
   claim every audio: Span {
     if @has_place_for(audio, from, until, end) { result is some(stretch) and plays(stretch, audio) }
   }

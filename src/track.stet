@@ -44,6 +44,12 @@ pub type Draft {
   claim is_unbroken(@segments, @at)
   claim is_in_recorded_order(@segments)
   claim every segment in @segments { segment.guest.end <= @at.guest }
+  claim every segment in @segments {
+    if segment.reason == :drift and segment.guest.end == @at.guest {
+      segment.output.end == @at.output
+    }
+  }
+
   claim has_confirmed_jumps(@segments, @evidence)
   claim every segment in @segments { may_precede_audio(segment) and is_in_place(segment, @end) }
   claim every segment in @segments { segment.reason is not :early_end | :after_host }
@@ -116,6 +122,8 @@ pub fn fits_between(stretch: Stretch, at: Cursor, end: Cursor) -> Bool {
 pub fn Draft.add(edit self, stretch: Stretch) -> Bool {
   proved require @has_room_for(stretch)
   claim @end == old @end and @evidence == old @evidence
+  claim if is_confirmed_jump(stretch, old @at, @evidence) { result }
+  claim if result { @segments.has(stretch) } else { self == old self }
 
   if gap_before(stretch, @at) is some(gap) {
     if @at.output > 0 and not @evidence.confirms(gap, stretch) { return false }
@@ -125,6 +133,11 @@ pub fn Draft.add(edit self, stretch: Stretch) -> Bool {
   @segments.push(stretch)
   @at = Cursor { guest: stretch.guest.end, output: stretch.output.end }
   true
+}
+
+// Whether the matches confirm the silence or the skip that leads from `at` to the stretch.
+pub spec fn is_confirmed_jump(stretch: Stretch, at: Cursor, evidence: Evidence) -> Bool {
+  gap_before(stretch, at) is some(gap) and is_confirmed(gap, stretch, evidence)
 }
 
 fn gap_before(stretch: Stretch, at: Cursor) -> Segment? {
