@@ -24,9 +24,22 @@ pub fn read(input: [u8]) -> Episode {
     }
   }
 
+  // Well-formed JSON is refused only if it breaks a rule, and otherwise is passed on unchanged.
+  claim if json.decode<Episode>(input) returns given {
+    if is_valid(given) { succeeds and result == given } else { fails }
+  }
+
   episode = json.decode<Episode>(input) catch e { fail Invalid { message: "{e}" } }
   var names = Set<Text>()
   for index, guest in episode.guests {
+    invariant every name: Text {
+      names.has(name) == episode.guests[..index].any(each => each.name == name)
+    }
+
+    invariant every later in 0..index {
+      every earlier in 0..later { episode.guests[earlier].name != episode.guests[later].name }
+    }
+
     path = "guests[{index}]"
     if names.has(guest.name) { fail invalid("{path}.name", "another guest has this name") }
     names.add(guest.name)
@@ -36,7 +49,21 @@ pub fn read(input: [u8]) -> Episode {
   episode
 }
 
+spec fn is_valid(episode: Episode) -> Bool {
+  every later, guest in episode.guests {
+    has_valid_matches(guest, episode.host)
+      and every earlier in 0..later { episode.guests[earlier].name != guest.name }
+  }
+}
+
+spec fn has_valid_matches(guest: Guest, host: Host) -> Bool {
+  guest.matches.size > 0
+    and guest.matches.all(pair => pair.host < host.samples and pair.guest < guest.samples)
+}
+
 fn check_matches(guest: Guest, host: Host, path: Str) {
+  claim succeeds == has_valid_matches(guest, host)
+
   if guest.matches.is_empty() { fail invalid(path, "must have at least one match") }
   for index, pair in guest.matches {
     if pair.host >= host.samples {

@@ -90,6 +90,7 @@ fn report(exit_code: u8, message: Str) -> u8 {
 }
 
 fn main() -> u8 {
+  claim after cli.read<Options>(_, _, _, _, _) returned given { run(given) called }
   claim every run(_) returned exit_code { result == exit_code }
 
   options = cli.read<Options>("driftplan") catch e { return cli.report(e) }
