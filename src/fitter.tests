@@ -49,6 +49,24 @@ test "three matches can overrule the stated sample rate, but two can't" {
   expect Fitter.fit(drifting([0, 0]), wrong, 240).rate == wrong
 }
 
+test "two matches can show up to 1,000 ppm of drift" {
+  ppm = each(990, -990, 1010, -1010)
+  matches = [Match { host: 0, guest: 0 }, Match { host: 1_000_000 + ppm, guest: 1_000_000 }]
+  rate = fit(matches).rate
+  expect rate.host * 1_000_000 == rate.guest * (1_000_000 + if ppm.abs() < 1000 { ppm } else { 0 })
+}
+
+test "if no two matches agree, the middle offset stands" {
+  matches = [90_000, 0, 40_000].map(host => Match { host, guest: 0 })
+  expect fit(matches) == Fit { rate: same_rate, offset: 40_000, jumps: [] }
+}
+
+test "an offset is rounded to the nearest sample" {
+  quarter = Rate { host: 1, guest: 4 }
+  expect Fitter.fit([Match { host: 100, guest: 1 }], quarter, 240).offset == 100
+  expect Fitter.fit([Match { host: 100, guest: 3 }], quarter, 240).offset == 99
+}
+
 // The jumps, each as the number of matches before it and the shift after it.
 fn jumps(shifts: [Int]) -> List<(Int, Int)> {
   found = fit(drifting(shifts))
@@ -79,6 +97,34 @@ test "a bad match among the confirming ones doesn't hide a jump" {
   expect jumps([0, 0, 0, 9000, -70_000, 9000, 55_000, 9000]) == [(3, 9000)]
 }
 
+test "several bad matches in a row don't hide a jump" {
+  bad = [-70_000, 55_000, -20_000, 31_000]
+  expect jumps([0, 0, 0, 9000, 9000] + bad + [9000]) == [(3, 9000)]
+}
+
+test "the confirming matches have to be at three places, all after the matches before the jump" {
+  steady = drifting([0, 0, 0, 0, 0, 9000, 9000])
+  beside = steady[each(4, 6)]
+  twin = Match { guest: beside.guest, host: 5000 + beside.guest / 10_000 * 10_001 + 9001 }
+  expect fit(steady + [twin]) == only_drift
+}
+
+test "a dropout between two neighboring samples goes between them" {
+  matches = [0, 100_000, 200_000, 200_001, 300_000, 400_000].map(guest => Match {
+    guest,
+    host: guest + if guest <= 200_000 { 0 } else { 9000 },
+  })
+
+  expect fit(matches).jumps == [Jump { at: 200_001, offset: 9000 }]
+}
+
+test "many dropouts are found, even if the stated sample rate is wrong" {
+  matches = drifting(List.filled_by(80, i => i / 8 * 2000))
+  found = Fitter.fit(matches, Rate { host: 160, guest: 147 }, 240)
+  expect found.rate == slow_clock
+  expect found.jumps.map(jump => jump.at) == List.filled_by(9, i => 8_500_000 + i * 8_000_000)
+}
+
 test "several jumps are found, either way" {
   expect jumps([0, 0, 0, 900, 900, 900, 9000, 9000, 9000, 2000, 2000, 2000])
     == [(3, 900), (6, 9000), (9, 2000)]
@@ -91,8 +137,29 @@ test "a jump that's soon undone is only bad matches" {
   expect jumps([0, 0, 0, 9000, 0, 9000, 0, 9000, 0]) == []
 }
 
+test "a jump that's soon undone still counts, if its matches are as many as those around it" {
+  expect jumps([0, 0] + List.filled(5, 9000) + [0, 0, 0]) == [(2, 9000), (7, 0)]
+  expect jumps([0, 0] + List.filled(4, 9000) + [0, 0, 0]) == []
+}
+
 test "matches that would put the audio out of order are bad, however well they agree" {
   expect jumps([0, 0, 0, 0, 0, -3_000_000, -3_000_000, -3_000_000]) == []
+  expect jumps([4_000_000, 4_000_000, 4_000_000, 0, 0, 0, 0, 0]) == []
+}
+
+test "matches that are out of order by no more than the tolerance may both be right" {
+  expect fit(drifting([0, 0, 0, 0, 0] + List.filled(3, -1_000_100 - 240))).jumps.size == 1
+  expect fit(drifting([0, 0, 0, 0, 0] + List.filled(3, -1_000_100 - 241))).jumps.size == 0
+}
+
+test "noise that runs one way and then the other isn't a jump" {
+  steady = List.filled(20, 0)
+  expect fit(drifting(steady + List.filled(5, -130) + List.filled(5, 130) + steady)).jumps == []
+}
+
+test "a shift that comes in steps within the tolerance isn't a jump" {
+  shifts = List.filled(30, 0) + [100, 150, 340, 340] + List.filled(31, 400)
+  expect fit(drifting(shifts)).jumps == []
 }
 
 test "a clock that changes speed gradually doesn't jump, even if it ends up far off" {
