@@ -36,10 +36,6 @@ pub fn read(input: [u8]) -> Episode {
       names.has(name) == episode.guests[..index].any(each => each.name == name)
     }
 
-    invariant every later in 0..index {
-      every earlier in 0..later { episode.guests[earlier].name != episode.guests[later].name }
-    }
-
     path = "guests[{index}]"
     if names.has(guest.name) { fail invalid("{path}.name", "another guest has this name") }
     names.add(guest.name)

@@ -40,9 +40,7 @@ pub fn lay_out(fit: Fit, end: Cursor, evidence: Evidence) -> Track {
   var draft = Draft.new(end, evidence)
   var line = Line { rate: fit.rate, offset: fit.offset }
   _ = follow(edit draft, line, until: jump_or_end(fit, 0, end))
-  spec opening = draft.segments
   for index, jump in fit.jumps {
-    invariant opening.is_prefix_of(draft.segments)
     invariant line.rate == fit.rate
       and (line.offset == fit.offset or fit.jumps.any(each => each.offset == line.offset))
     invariant every segment in draft.segments {

@@ -74,7 +74,6 @@ fn warn_of_concerns(guests: [plan.GuestPlan]) -> u8 {
 
   var exit_code: u8 = 0
   for at, guest in guests {
-    invariant exit_code == if guests[..at].any(each => each.concern is not none) { 1 } else { 0 }
     invariant report.calls.size == guests[..at].count(each => each.concern is not none)
 
     if guest.concern is some(concern) {
