@@ -1,6 +1,7 @@
 # Notes
 
 ## Open questions
+- **Should a plan that skips most of its matches raise a concern?** Today it needn't, since skipped matches don't count. Take a ten-minute guest with two matches that contradict each other, one at each end. The plan can follow one, skip nine minutes of audio along with the other, and exit with 0. Counting a skipped match as off, when its error is beyond the tolerance, would catch that, but would change some exit codes.
 - **How many matches are "several"?** Three, at different places in the guest's recording.
 - **What is the planned track length?** The host's length, at the host's sample rate. Guest audio from before the host started or after the host stopped has no place there, so the plan lists it as skipped.
 - **What if a lasting jump goes the other way,** as when the host lost audio? No silence can mend that. The plan skips as much of the guest's audio, on the same evidence as a dropout. That keeps the guest in step, but it may cut speech.

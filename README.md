@@ -40,16 +40,41 @@ The matches only show that a dropout lies between two of them, so its silence go
 It exits with 0 for a plan, 1 for a plan with a concern, 2 for bad input and 3 if the output couldn't be written.
 
 ## What's proved
-Python proposes a rate and jumps, and Stet lays out the samples and decides which jumps stand. Whatever Python proposes, these hold of every plan that's made:
+Python proposes a rate and jumps, and Stet lays out the samples and decides which jumps stand. Whatever Python proposes, these hold of every plan that's printed. [src/rules.stet](src/rules.stet) states them in the plan's own fields.
 
-- The segments are whole samples, and add up to exactly the host's length, with no gap or overlap.
+- Each guest gets their own plan, in the order given.
+- The segments are whole samples, and add up to exactly the host's length. Each starts where the one before it ends, in both the recording and the track.
 - Every recorded sample is in exactly one segment, to be resampled or skipped, and in the order that it was recorded.
-- A silence or a skip interrupts the audio only if three matches, at different places in the stretch after it, are in step with it and would be off without it.
-- Every match is reported, with the error that its segment leaves, to the nearest sample.
+- Each segment's `action` is what its lengths call for, and its `reason` suits that action and its place in the track.
+- A silence or a skip comes in the middle of the track only if three matches, at different places in the stretch after it, are in step with it and would be off without it.
+- Every match is reported, with the error that its segment leaves, to the nearest sample, and with the `status` that agrees with it.
+- A plan with no match in step has a concern, so one that skips the whole recording always does. A plan with a match in step and none off has no concern.
+
+The layout also does what Python proposes, as far as those rules allow ([src/layout.stet](src/layout.stet)). Here, a sample is one at the lower of the two rates.
+
+- Both ends of every stretch are within half a sample of where the proposed rate, and one of the proposed offsets, put them.
+- Before the first proposed jump, all the audio that falls inside the track is played, if it lasts for a sample or more.
+- Once the audio has begun, it doesn't end until the recording runs out or the track is full, to within a sample.
+- If the jumps are proposed in order, and the audio plays up to one that the matches confirm, then that jump is made.
+- Every stretch fits in what's left of the track, and no proposal makes the layout crash.
+
+And of the command:
+
+- JSON that has an episode's shape is accepted, unchanged, just if the guests' names differ and each guest has matches, all inside both recordings.
+- The tolerance is the one that you gave, rounded up at the host's sample rate. Python, the jumps, the statuses and the concerns all use it.
+- Once a plan has been written, standard output holds just its JSON. The exit code is 1 if any guest has a concern and 0 if none has, and there are as many warnings as concerns.
+
+## Where the proofs stop
+Nothing is proved about the Python, so the proofs don't say that a plan is a good one. It could miss a jump, or propose a wrong rate, or an offset that leaves out most of the recording. They also assume that the calls return, and that the JSON library is right.
+
+As the program runs, it checks that Python's numbers are in range. Outside the layout, some arithmetic and indexes are also only checked then. If one of those checks fails, or Python does, it stops with exit code 101.
 
 ## What's only tested
-The proofs don't say that a plan is a good one. These are tested: finding the right drift and jumps, ignoring bad matches, skipping no more than necessary, each match's status, the concerns, reading the input, and copying the segments into JSON. The tests include made-up recordings whose drift and dropouts are known.
+- Finding the right drift and jumps, and where a jump goes between two matches.
+- That one bad match never causes a jump. The proof only says that three matches need it.
+- `drift_ppm`, and the exact thresholds of the two concerns.
+- The JSON's field names, the options, the words of each message, and exit codes 2 and 3.
 
-That each stretch fits in what's left of the track is checked as the program runs.
+The tests include made-up recordings whose drift and dropouts are known.
 
 A guest with 10,000 matches takes about a second, and one with 100,000 about twenty.
