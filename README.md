@@ -60,9 +60,9 @@ The layout also does what Python proposes, as far as those rules allow ([src/lay
 
 And of the command:
 
-- JSON that has an episode's shape is accepted, unchanged, just if the guests' names differ and each guest has matches, all inside both recordings.
+- An episode that's been read from JSON is accepted, unchanged, if and only if the guests' names differ and each guest has matches, all inside both recordings.
 - The tolerance is the one that you gave, rounded up at the host's sample rate. Python, the jumps, the statuses and the concerns all use it.
-- Once a plan has been written, standard output holds just its JSON. The exit code is 1 if any guest has a concern and 0 if none has, and there are as many warnings as concerns.
+- Once a plan has been written, standard output holds just its JSON. The exit code is 1 if any guest has a concern and 0 if none has.
 
 ## Where the proofs stop
 Nothing is proved about the Python, so the proofs don't say that a plan is a good one. It could miss a jump, or propose a wrong rate, or an offset that leaves out most of the recording. They also assume that the calls return, and that the JSON library is right.
@@ -73,7 +73,7 @@ As the program runs, it checks that Python's numbers are in range. Outside the l
 - Finding the right drift and jumps, and where a jump goes between two matches.
 - That one bad match never causes a jump. The proof only says that three matches need it.
 - `drift_ppm`, and the exact thresholds of the two concerns.
-- The JSON's field names, the options, the words of each message, and exit codes 2 and 3.
+- Reading the input and the options, the JSON's field names, the warning for each concern, the error messages, and exit codes 2 and 3.
 
 The tests include made-up recordings whose drift and dropouts are known.
 
