@@ -61,6 +61,16 @@ test "a doubtful plan is still written, with a warning and exit code 1" with sce
   })
 }
 
+// The plan can follow only one of the two matches, and skips the other with most of the recording.
+test "two matches that contradict each other get a warning" with scenarios {
+  with_tool(() => {
+    first = each(Match { host: 480_000, guest: 480_000 }, Match { host: 0, guest: 0 })
+    matches = [first, Match { host: 500_000, guest: 9_500_000 }]
+    doubtful = run_command("", input: episode_json(matches))
+    expect doubtful.exit_code == 1 and doubtful.stdout.contains(`"concern": "poor_fit"`)
+  })
+}
+
 test "each doubtful guest gets a warning, wherever they come in the episode" with scenarios {
   with_tool(() => {
     steady = guest_named("ann", drifting([0, 0, 0]))

@@ -29,6 +29,19 @@ test "a match in skipped audio is measured from the cut" {
     == MatchResult { host: 29_999_000, guest: 30_900_000, error_samples: 1000, status: :skipped }
 }
 
+test "three skipped matches that agree with each other are a concern" {
+  elsewhere =
+    List.filled_by(3, i => Match { host: 1000 + i * 10_001, guest: 30_500_000 + i * 10_000 })
+  plan = planned(drifting(List.filled(20, 0)) + elsewhere)
+  expect plan.matches[20..].all(each => each.status == :skipped) and plan.concern == :lasting_error
+}
+
+test "a good match at the host's first sample is no concern, even if it's just skipped" {
+  later = [1_000_000, 2_000_000, 3_000_000].map(at => Match { host: at, guest: at + 5000 })
+  plan = planned([Match { host: 0, guest: 4980 }] + later)
+  expect plan.matches[0].status == :skipped and plan.concern is none
+}
+
 test "a dropout's silence is as long as the audio that was lost" {
   plan = planned(drifting([0, 0, 0, 4800, 4800, 4800]))
   expect plan.segments.filter(each => each.reason == :dropout) == [
