@@ -13,7 +13,7 @@ pub spec fn is_plan_for(plan: GuestPlan, guest: Guest, host: Host, tolerance: In
     and plan.segments.all(each => has_true_action(each) and has_true_reason(each, host))
     and has_confirmed_gaps(plan.segments, guest.matches, host.samples, tolerance)
     and reports_every_match(plan, guest.matches, tolerance)
-    and has_due_concern(plan)
+    and has_due_concern(plan, tolerance)
 }
 
 // Each segment starts where the one before it ends, in both the recording and the track. Together
@@ -123,14 +123,29 @@ pub spec fn leaves_result(each: Correction, reported: MatchResult, tolerance: In
     }
 }
 
-// A plan with no match in step has a concern, so the whole recording is never skipped unnoticed.
-// One that has a match in step, and none off, doesn't.
-spec fn has_due_concern(plan: GuestPlan) -> Bool {
-  if plan.matches.any(each => each.status == :in_step) {
-    plan.concern is none or plan.matches.any(each => each.status == :off)
-  } else {
+// A plan passes only with a match in step, and with three for each that it misses, so skipping a
+// match can't hide it. One that has a match in step, and misses none, always passes.
+spec fn has_due_concern(plan: GuestPlan, tolerance: Int) -> Bool {
+  in_step = plan.matches.filter(each => each.status == :in_step)
+  missed = plan.matches.filter(each => is_missed(each, plan.segments, tolerance))
+  if in_step.is_empty() or Set.of(in_step).size < 3 * Set.of(missed).size {
     plan.concern is not none
+  } else {
+    plan.concern is none or not missed.is_empty()
   }
+}
+
+// The match is beyond the tolerance, or is further than that from any audio that's played.
+pub spec fn is_missed(reported: MatchResult, segments: [Correction], tolerance: Int) -> Bool {
+  reported.status != :in_step
+    and (reported.error_samples.abs() > tolerance
+      or not segments.any(each => plays_near(each, reported.guest, tolerance)))
+}
+
+spec fn plays_near(each: Correction, guest: Int, tolerance: Int) -> Bool {
+  each.action == :resample
+    and (each.guest_start - guest) * each.output_samples <= tolerance * each.guest_samples
+    and (guest - guest_end(each)) * each.output_samples <= tolerance * each.guest_samples
 }
 
 spec fn guest_end(each: Correction) -> Int { each.guest_start + each.guest_samples }
