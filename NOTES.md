@@ -1,7 +1,6 @@
 # Notes
 
 ## Open questions
-- **Should a plan that skips most of its matches raise a concern?** Today it needn't, since skipped matches don't count. Take a ten-minute guest with two matches that contradict each other, one at each end. The plan can follow one, skip nine minutes of audio along with the other, and exit with 0. Counting a skipped match as off, when its error is beyond the tolerance, would catch that, but would change some exit codes.
 - **How many matches are "several"?** Three, at different places in the guest's recording.
 - **What is the planned track length?** The host's length, at the host's sample rate. Guest audio from before the host started or after the host stopped has no place there, so the plan lists it as skipped.
 - **What if a lasting jump goes the other way,** as when the host lost audio? No silence can mend that. The plan skips as much of the guest's audio, on the same evidence as a dropout. That keeps the guest in step, but it may cut speech.
@@ -22,5 +21,6 @@
 - A jump that's undone within nine matches is taken for bad matches, unless they're as many as those on both sides together.
 - If two groups of matches could both be right only with audio out of order, the smaller group is taken for bad matches.
 - The tolerance is rounded up to whole samples at the host's rate.
-- A match in skipped audio has its error measured from the cut, and doesn't count toward a concern.
-- `poor_fit` means that over a quarter of the matches are off, or that all are skipped. `lasting_error` means that three in a row are off, each within the tolerance of the middle one's error.
+- A match in skipped audio has its error measured from the cut.
+- A plan misses a match that's off or skipped. A skipped one that's within the tolerance of the cut, in both recordings, counts neither as missed nor as in step.
+- `poor_fit` means that over a quarter of the matches are missed, or that none is in step. `lasting_error` means that three in a row are missed, and the shift that would put the middle one in step would do for all three.

@@ -56,7 +56,9 @@ pub fn for_episode(episode: Episode, tolerance: Positive) -> Plan {
 
 fn for_guest(guest: Guest, host: Host, tolerance: Positive) -> GuestPlan {
   claim rules.is_plan_for(result, guest, host, tolerance)
-  claim result.concern == review.concern(result.matches, tolerance)
+  claim any Fitter.fit(_, _, _) returned answer {
+    result.concern == review.concern(result.matches, result.segments, answer.rate, tolerance)
+  }
 
   // Python is asked about this guest, at the same tolerance.
   claim before Fitter.fit(asked_matches, asked_rate, asked_tolerance) {
@@ -82,11 +84,12 @@ fn for_guest(guest: Guest, host: Host, tolerance: Positive) -> GuestPlan {
   end = Cursor { guest: guest.samples, output: host.samples }
   track = layout.lay_out(fit, end, Evidence { matches: guest.matches, tolerance })
   matches = guest.matches.map(pair => match_result(track, pair, tolerance))
+  segments = corrections(track)
   GuestPlan {
     name: guest.name,
     drift_ppm: drift_ppm(fit.rate, nominal),
-    concern: review.concern(matches, tolerance),
-    segments: corrections(track),
+    concern: review.concern(matches, segments, fit.rate, tolerance),
+    segments,
     matches,
   }
 }

@@ -5,32 +5,58 @@ fn results(errors: [Int]) -> List<MatchResult> {
   })
 }
 
+// The track is 2,000 samples long, and plays the start of the recording as it is.
+fn concern_for(matches: [MatchResult]) -> Concern? {
+  played = Correction {
+    action: :resample,
+    reason: :drift,
+    guest_start: 0,
+    guest_samples: 2000,
+    output_start: 0,
+    output_samples: 2000,
+  }
+
+  concern(matches, [played], Rate { host: 1, guest: 1 }, 5)
+}
+
 test "up to a quarter of the matches may be off, and a repeat counts once" {
   one_in_four = results([0, 90, 0, 0])
-  expect concern(one_in_four + [one_in_four[1], one_in_four[1]], 5) is none
-  expect concern(results([0, 90, 0, 0, -90, 0, 0]), 5) == :poor_fit
+  expect concern_for(one_in_four + [one_in_four[1], one_in_four[1]]) is none
+  expect concern_for(results([0, 90, 0, 0, -90, 0, 0])) == :poor_fit
 }
 
 test "a plan that plays none of its matches is a poor fit" {
-  expect concern([MatchResult { host: 0, guest: 9, error_samples: 0, status: :skipped }], 5)
+  expect concern_for([MatchResult { host: 0, guest: 9, error_samples: 0, status: :skipped }])
     == :poor_fit
 }
 
-test "skipped matches count neither for a plan nor against it" {
-  skipped = List.filled_by(9, i => {
-    MatchResult { host: i, guest: 5000 + i, error_samples: 900, status: :skipped }
-  })
+fn skipped(guest: Size, error_samples: Int) -> MatchResult {
+  MatchResult { host: 2000 - error_samples, guest, error_samples, status: :skipped }
+}
 
-  expect concern(results([0]) + skipped, 5) is none
-  expect concern(results([0, 90, 0]) + skipped, 5) == :poor_fit
+test "a skipped match counts against a plan, as one that's off does" {
+  expect concern_for(results([0, 0, 0]) + [skipped(5000, 900)]) is none
+  expect concern_for(results([0, 0]) + [skipped(5000, 900)]) == :poor_fit
+}
+
+test "a match that's skipped within the tolerance of the cut counts neither way" {
+  expect concern_for(results([0]) + [skipped(2005, 5)]) is none
+  expect concern_for(results([0]) + [each(skipped(2006, 5), skipped(2005, 6))]) == :poor_fit
+  expect concern_for(results([0, 90, 0]) + [skipped(2005, 5)]) == :poor_fit
+}
+
+test "three skipped neighbors are a concern only if they agree on an offset" {
+  steady = results(List.filled(9, 0)) + [skipped(5000, 900), skipped(5100, 800)]
+  expect concern_for(steady + [skipped(5200, each(695, 705))]) == :lasting_error
+  expect concern_for(steady + [skipped(5200, each(694, 706, 800))]) is none
 }
 
 test "three neighbors that are off together are a concern, in any order" {
   steady = List.filled(9, 0)
   together = results(steady + [90, 95, 100])
-  expect concern(together[10..] + together[..10], 5) == :lasting_error
-  expect concern(results([90, 95, 100] + steady), 5) == :lasting_error
-  expect concern(results(steady + [89, 95, 100]), 5) is none
-  expect concern(results(steady + [90, 95, 101]), 5) is none
-  expect concern(results(steady + [90, 90, 0, 90]), 5) is none
+  expect concern_for(together[10..] + together[..10]) == :lasting_error
+  expect concern_for(results([90, 95, 100] + steady)) == :lasting_error
+  expect concern_for(results(steady + [89, 95, 100])) is none
+  expect concern_for(results(steady + [90, 95, 101])) is none
+  expect concern_for(results(steady + [90, 90, 0, 90])) is none
 }

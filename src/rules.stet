@@ -2,7 +2,7 @@
 // the input, and none of the code that makes a plan, so that a slip there can't change them too.
 import ./episode { Guest, Host, Match }
 import ./plan { Correction, GuestPlan }
-import ./review { MatchResult }
+import ./review { Concern, MatchResult }
 import ./segment { is_nearest }
 
 // `tolerance` is how far off a good match may be, in the host's samples.
@@ -13,7 +13,7 @@ pub spec fn is_plan_for(plan: GuestPlan, guest: Guest, host: Host, tolerance: In
     and plan.segments.all(each => has_true_action(each) and has_true_reason(each, host))
     and has_confirmed_gaps(plan.segments, guest.matches, host.samples, tolerance)
     and reports_every_match(plan, guest.matches, tolerance)
-    and has_due_concern(plan, tolerance)
+    and is_due(plan.concern, plan.matches, plan.segments, tolerance)
 }
 
 // Each segment starts where the one before it ends, in both the recording and the track. Together
@@ -125,13 +125,18 @@ pub spec fn leaves_result(each: Correction, reported: MatchResult, tolerance: In
 
 // A plan passes only with a match in step, and with three for each that it misses, so skipping a
 // match can't hide it. One that has a match in step, and misses none, always passes.
-spec fn has_due_concern(plan: GuestPlan, tolerance: Int) -> Bool {
-  in_step = plan.matches.filter(each => each.status == :in_step)
-  missed = plan.matches.filter(each => is_missed(each, plan.segments, tolerance))
+pub spec fn is_due(
+  concern: Concern?,
+  matches: [MatchResult],
+  segments: [Correction],
+  tolerance: Int,
+) -> Bool {
+  in_step = matches.filter(each => each.status == :in_step)
+  missed = matches.filter(each => is_missed(each, segments, tolerance))
   if in_step.is_empty() or Set.of(in_step).size < 3 * Set.of(missed).size {
-    plan.concern is not none
+    concern is not none
   } else {
-    plan.concern is none or not missed.is_empty()
+    concern is none or not missed.is_empty()
   }
 }
 
