@@ -142,6 +142,27 @@ test "a jump that's soon undone still counts, if its matches are as many as thos
   expect jumps([0, 0] + List.filled(4, 9000) + [0, 0, 0]) == []
 }
 
+test "a jump that's soon undone is only bad matches, even if they put the audio out of order" {
+  steady = List.filled(20, 0)
+  expect jumps([0, 0, 0] + List.filled(4, -3_500_000) + steady) == []
+}
+
+test "two bursts of bad matches in a row are soon undone too" {
+  steady = List.filled(20, 0)
+  expect jumps(steady + List.filled(3, 9000) + List.filled(3, 500_000) + steady) == []
+}
+
+test "two matches are enough to undo a jump, but one isn't" {
+  burst = List.filled(20, 0) + List.filled(3, 900_000)
+  expect jumps(burst + [0, 0]) == []
+  expect jumps(burst + [0]) == [(20, 900_000)]
+}
+
+test "bad matches that are out of order don't take a dropout's first matches with them" {
+  (before, after) = (List.filled(20, 0), List.filled(20, 9000))
+  expect jumps(before + List.filled(3, 9000) + List.filled(4, -15_000_000) + after) == [(20, 9000)]
+}
+
 test "matches that would put the audio out of order are bad, however well they agree" {
   expect jumps([0, 0, 0, 0, 0, -3_000_000, -3_000_000, -3_000_000]) == []
   expect jumps([4_000_000, 4_000_000, 4_000_000, 0, 0, 0, 0, 0]) == []
