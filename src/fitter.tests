@@ -1,4 +1,5 @@
 // These tests call the real Python.
+import random
 import ./helpers { drifting }
 
 const same_rate = Rate { host: 1, guest: 1 }
@@ -161,6 +162,28 @@ test "two matches are enough to undo a jump, but one isn't" {
 test "bad matches that are out of order don't take a dropout's first matches with them" {
   (before, after) = (List.filled(20, 0), List.filled(20, 9000))
   expect jumps(before + List.filled(3, 9000) + List.filled(4, -15_000_000) + after) == [(20, 9000)]
+}
+
+// Up to nine bad matches come in a row, in groups that may point anywhere in the host's recording.
+// There are more good ones around them, with two or more on each side. Where a dropout comes first,
+// it has its three matches before the burst.
+test "a burst of bad matches changes nothing, however they agree and wherever they point" {
+  var rng = random.new(u64(each(0..300)))
+  loss = each(0, 9000)
+  before = rng.between(if loss == 0 { 2 } else { 3 }, 12)
+  bad = rng.between(1, 9)
+  after = max(2, bad + 1 - before) + rng.below(12)
+  lead = List.filled(if loss == 0 { 0 } else { 12 }, 0)
+
+  var shifts = lead + List.filled(before + bad + after, loss), wrong = 0
+  first_bad = lead.size + before
+  for i in first_bad..first_bad + bad {
+    if i == first_bad or rng.below(4) == 0 { wrong = rng.between(-i, 30) * 1_000_000 - 500_000 }
+    shifts[i] = wrong
+  }
+
+  expected: List<(Int, Int)> = if loss == 0 { [] } else { [(12, loss)] }
+  expect jumps(shifts) == expected
 }
 
 test "matches that would put the audio out of order are bad, however well they agree" {
