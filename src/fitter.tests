@@ -164,6 +164,12 @@ test "bad matches that are out of order don't take a dropout's first matches wit
   expect jumps(before + List.filled(3, 9000) + List.filled(4, -15_000_000) + after) == [(20, 9000)]
 }
 
+// At the nominal rate the two sides don't agree, so there the burst looks like two real jumps.
+test "the drift isn't bent to make a burst look real" {
+  matches = drifting(List.filled(5, 0) + List.filled(8, -31_480) + List.filled(4, 0))
+  expect Fitter.fit(matches, Rate { host: 100_007, guest: 100_000 }, 240) == only_drift
+}
+
 // Up to nine bad matches come in a row, in groups that may point anywhere in the host's recording.
 // There are more good ones around them, with two or more on each side. Where a dropout comes first,
 // it has its three matches before the burst.
@@ -184,6 +190,8 @@ test "a burst of bad matches changes nothing, however they agree and wherever th
 
   expected: List<(Int, Int)> = if loss == 0 { [] } else { [(12, loss)] }
   expect jumps(shifts) == expected
+  noisy = shifts.map(shift => shift + rng.between(-48, 48))
+  expect fit(drifting(noisy)).jumps.size == expected.size
 }
 
 test "matches that would put the audio out of order are bad, however well they agree" {
