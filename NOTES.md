@@ -18,8 +18,8 @@
 - One match gives an offset at the stated sample rates. Two can show up to 1,000 ppm of drift, and three that agree can show any amount.
 - A repeated match counts once, but is reported each time.
 - A jump needs two agreeing matches before it, and has to exceed the tolerance. If there are only two, it has to exceed it from each of them. If drift alone explains the matches about as well, there's no jump, which can hide a small dropout where matches are few or far apart.
-- A jump that's undone within nine matches is taken for bad matches, unless they're as many as those on both sides together.
-- If two groups of matches could both be right only with audio out of order, the smaller group is taken for bad matches.
+- A jump, or several in a row, that's undone within nine matches is taken for bad matches, unless they're as many as those on both sides together. It takes two agreeing matches to undo one.
+- If the groups of matches that are left could all be right only with audio out of order, the plan keeps the groups that fit in order and have the most matches.
 - The tolerance is rounded up to whole samples at the host's rate.
 - A match in skipped audio has its error measured from the cut.
 - A plan misses a match that's off or skipped. A skipped one that's within the tolerance of the cut, in both recordings, counts neither as missed nor as in step.

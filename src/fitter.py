@@ -6,10 +6,12 @@ at each, and keeps the rate that explains them best. All of its arithmetic is ex
 """
 from __future__ import annotations
 
+from bisect import bisect_left, bisect_right
 from collections import deque
 from fractions import Fraction
 from itertools import combinations, pairwise
 from math import ceil
+from operator import attrgetter
 from statistics import median, median_high, median_low
 from typing import NamedTuple
 
@@ -27,8 +29,8 @@ MAX_DRIFT_COST = Fraction(3, 2)
 # A jump costs less than the three matches that confirm it would as bad ones.
 JUMP_COST = 2
 
-# How many matches have to agree to start the first run, and to start a later one.
-FIRST_RUN_MATCHES = 2
+# How many matches have to agree to start the first run or to undo a jump, and to confirm a jump.
+AGREEING_MATCHES = 2
 CONFIRMATIONS = 3
 
 # A jump that's undone after fewer matches than this was a burst of bad matches.
@@ -112,10 +114,12 @@ class Candidate:
         self.rate = rate
         scaled_tolerance = tolerance * rate.denominator
         offsets = [host * rate.denominator - guest * rate.numerator for guest, host in points]
-        self.runs = lasting_runs(find_runs(points, offsets, scaled_tolerance), scaled_tolerance, tolerance)
+        self.runs, bursts = lasting_runs(find_runs(points, offsets, scaled_tolerance), scaled_tolerance, tolerance)
+
+        # A burst costs less than keeping it would, or a wrong rate could win by making it look real.
         self.cost = (
-            misfit(self.runs, len(points), scaled_tolerance)
-            + JUMP_COST * (len(self.runs) - 1)
+            misfit(self.runs + bursts, len(points), scaled_tolerance)
+            + JUMP_COST * (len(self.runs) - 1 + len(bursts))
             + min(abs(rate / nominal - 1) * DRIFT_COST, MAX_DRIFT_COST)
         )
 
@@ -142,9 +146,12 @@ def find_runs(points, offsets, tolerance):
         elif not runs or point.guest > runs[-1].points[-1].guest:
             strays.append((point, offset))
             peers = [stray for stray in strays if abs(stray[1] - offset) <= tolerance]
-            if len({peer.guest for peer, _ in peers}) >= (CONFIRMATIONS if runs else FIRST_RUN_MATCHES):
-                runs.append(Run([peer for peer, _ in peers], [agreed for _, agreed in peers]))
-                strays.clear()
+            places = len({peer.guest for peer, _ in peers})
+            if places >= AGREEING_MATCHES:
+                run = Run([peer for peer, _ in peers], [agreed for _, agreed in peers])
+                if places >= CONFIRMATIONS or not runs or burst_length(runs, run, tolerance):
+                    runs.append(run)
+                    strays.clear()
 
     if runs:
         return runs
@@ -155,31 +162,74 @@ def find_runs(points, offsets, tolerance):
 
 
 def lasting_runs(runs, scaled_tolerance, tolerance):
-    """Joins runs that have no real jump between them, and drops those that can only be bad matches."""
-    kept = []
+    """Returns the runs that have real jumps between them, and those that were only bursts of bad matches."""
+    # Bursts go first, so that one can't outvote the good matches on just one side of it.
+    runs, bursts = join_runs(runs, scaled_tolerance)
+    runs, more_bursts = join_runs(most_in_order(runs, tolerance), scaled_tolerance)
+    return runs, bursts + more_bursts
+
+
+def join_runs(runs, tolerance):
+    """Joins runs that have no real jump between them, and sets aside any burst that separates them."""
+    kept, bursts = [], []
     for run in runs:
-        while kept and run is not None:
-            previous = kept[-1]
-            if previous.continues_in(run, scaled_tolerance) or previous.slides_into(run):
-                previous.extend(run)
+        while kept:
+            if kept[-1].continues_in(run, tolerance) or kept[-1].slides_into(run):
+                kept[-1].extend(run)
                 run = kept.pop()
-            elif len(kept) > 1 and is_burst(kept[-2], previous, run, scaled_tolerance):
-                kept.pop()
-            elif run.points[0].host >= previous.points[-1].host - tolerance:
-                break
-            # Keeping both would play the host's time backward, so the one with fewer matches is wrong.
-            elif len(run.points) > len(previous.points):
-                kept.pop()
+            elif count := burst_length(kept, run, tolerance):
+                bursts += kept[-count:]
+                del kept[-count:]
             else:
-                run = None
-        if run is not None:
-            kept.append(run)
-    return kept
+                break
+        kept.append(run)
+    return kept, bursts
 
 
-def is_burst(before, run, after, tolerance):
-    is_short = len(run.points) < min(LASTING_MATCHES, len(before.points) + len(after.points))
-    return is_short and before.continues_in(after, tolerance)
+def burst_length(runs, after, tolerance):
+    """Returns how many of the last runs are only a burst of bad matches, which `after` undoes."""
+    matches = 0
+    for count in range(1, len(runs)):
+        matches += len(runs[-count].points)
+        if matches >= LASTING_MATCHES:
+            break
+        before = runs[-count - 1]
+        if matches < len(before.points) + len(after.points) and before.continues_in(after, tolerance):
+            return count
+    return 0
+
+
+class Chain(NamedTuple):
+    """Runs that can all be right, from the last one back."""
+
+    host_end: int
+    matches: int
+    last: Run
+    earlier: Chain | None
+
+
+def most_in_order(runs, tolerance):
+    """Keeps the runs with the most matches between them that don't play the host's time backward."""
+    host_end = attrgetter("host_end")
+
+    # The best chain so far for each place that one can end. Those that end later have more matches.
+    best = []
+    for run in runs:
+        fitting = bisect_right(best, run.points[0].host + tolerance, key=host_end)
+        earlier = best[fitting - 1] if fitting else None
+        matches = len(run.points) + (earlier.matches if earlier else 0)
+        chain = Chain(run.points[-1].host, matches, run, earlier)
+
+        at = bisect_right(best, chain.host_end, key=host_end)
+        if at == 0 or best[at - 1].matches < matches:
+            beaten = bisect_left(best, matches, lo=at, key=attrgetter("matches"))
+            best[at:beaten] = [chain]
+
+    kept, chain = [], best[-1]
+    while chain:
+        kept.append(chain.last)
+        chain = chain.earlier
+    return kept[::-1]
 
 
 def misfit(runs, match_count, tolerance):
