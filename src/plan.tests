@@ -102,6 +102,11 @@ test "the matches that confirm a jump may use all of the tolerance" {
   expect interruptions(planned(drifting(shifts))).map(each => each.output_samples) == [9000]
 }
 
+test "good matches that use most of the tolerance don't look like a dropout" {
+  plan = planned(drifting([100, 30, -190, 110, -190, -140, 200, 160, 190, 70, 170, 10]))
+  expect interruptions(plan) == []
+}
+
 // Makes up an hour's recording whose drift and dropouts are known. Its 120 matches are up to 1 ms
 // off, and every seventh is plain wrong.
 test "known drift and dropouts are recovered from noisy matches" {
