@@ -107,6 +107,19 @@ test "good matches that use most of the tolerance don't look like a dropout" {
   expect interruptions(plan) == []
 }
 
+// Noise this large can really line up as a step, so no fitter could get every recording right.
+test "noise up to the tolerance rarely adds or hides a jump" {
+  noise = each(160, 200, 240)
+  loss = each(0, 9000)
+  var rng = random.new(1), wrong = 0
+  for _ in 0..100 {
+    shifts = List.filled_by(28, i => rng.between(-noise, noise) + if i < 14 { 0 } else { loss })
+    if interruptions(planned(drifting(shifts))).size != loss.sign() { wrong += 1 }
+  }
+
+  expect wrong <= 3
+}
+
 // Makes up an hour's recording whose drift and dropouts are known. Its 120 matches are up to 1 ms
 // off, and every seventh is plain wrong.
 test "known drift and dropouts are recovered from noisy matches" {
