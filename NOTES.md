@@ -17,7 +17,7 @@
 - A guest needs at least one match, and a name that no other guest has. A match outside either recording is refused, and so is a sample rate of 0 or one that doesn't fit in 32 bits. Unknown JSON fields are ignored.
 - One match gives an offset at the stated sample rates. Two can show up to 1,000 ppm of drift, and three that agree can show any amount.
 - A repeated match counts once, but is reported each time.
-- A jump needs two agreeing matches before it, and has to exceed the tolerance. If there are only two, it has to exceed it from each of them. If drift alone explains the matches about as well, there's no jump, which can hide a small dropout where matches are few or far apart.
+- A jump needs two agreeing matches before it. It has to exceed the tolerance, or up to twice that where the matches are so noisy that good ones differ by as much. If there are only two before it, it has to exceed that from each of them. If drift alone explains the matches about as well, there's no jump, which can hide a small dropout where matches are few or far apart.
 - A jump, or several in a row, that's undone within nine matches is taken for bad matches, unless they're as many as those on both sides together. It takes two agreeing matches to undo one.
 - If the groups of matches that are left could all be right only with audio out of order, the plan keeps the groups that fit in order and have the most matches.
 - The tolerance is rounded up to whole samples at the host's rate.

@@ -43,6 +43,9 @@ RECENT_MATCHES = 5
 # The most matches by which the end of one run is compared with the start of the next.
 EDGE_MATCHES = 25
 
+# Evenly spread noise covers about this many times a match's mean distance from its neighbors' line.
+NOISE_RANGE = Fraction(10, 3)
+
 # How many unexplained matches in a row are remembered, in case later ones agree with them.
 STRAY_MATCHES = 12
 
@@ -76,13 +79,13 @@ class Run:
         self.points += later.points
         self.offsets += later.offsets
 
-    def continues_in(self, later, tolerance):
+    def continues_in(self, later, leeway):
         """A few matches at the boundary see past a wandering clock, and many see past noise.
 
         Either middle offset will do. In a run of two, one of them may be a lone bad match.
         """
         return any(
-            abs(middle(self.offsets[-count:]) - median_low(later.offsets[:count])) <= tolerance
+            abs(middle(self.offsets[-count:]) - median_low(later.offsets[:count])) <= leeway
             for count in (CONFIRMATIONS, EDGE_MATCHES)
             for middle in (median_low, median_high)
         )
@@ -106,15 +109,15 @@ class Run:
 class Candidate:
     """The matches as one rate explains them.
 
-    Offsets and the tolerance are multiplied by the rate's denominator. That keeps them whole,
-    which is many times quicker than a Fraction for each match.
+    Offsets, the tolerance and the leeway are multiplied by the rate's denominator. That keeps them
+    whole, which is many times quicker than a Fraction for each match.
     """
 
-    def __init__(self, points, rate, nominal, tolerance):
+    def __init__(self, points, rate, nominal, tolerance, leeway):
         self.rate = rate
-        scaled_tolerance = tolerance * rate.denominator
+        scaled_tolerance, scaled_leeway = tolerance * rate.denominator, leeway * rate.denominator
         offsets = [host * rate.denominator - guest * rate.numerator for guest, host in points]
-        self.runs, bursts = lasting_runs(find_runs(points, offsets, scaled_tolerance), scaled_tolerance, tolerance)
+        self.runs, bursts = lasting_runs(find_runs(points, offsets, scaled_leeway), scaled_leeway, tolerance)
 
         # A burst costs less than keeping it would, or a wrong rate could win by making it look real.
         self.cost = (
@@ -134,22 +137,39 @@ class Candidate:
         return Jump(max(earliest, (earliest + latest) // 2), offset)
 
 
-def find_runs(points, offsets, tolerance):
+def leeway_for(points, tolerance):
+    """Returns how far apart two offsets may be and still agree.
+
+    Each good match may be off by the tolerance, so two may differ by twice that. But allowing that much
+    would hide small jumps among precise matches, so this goes by how noisy they are. It measures each from
+    the line through its neighbors, so that drift doesn't count as noise.
+    """
+    distances = [
+        abs(b.host - a.host - (c.host - a.host) * (b.guest - a.guest) // (c.guest - a.guest))
+        for a, b, c in zip(points, points[1:], points[2:])
+        if c.guest > a.guest
+    ]
+    noise = [distance for distance in distances if distance <= 2 * tolerance]
+    noise_range = NOISE_RANGE * sum(noise) // len(noise) if noise else 0
+    return min(max(tolerance, noise_range), 2 * tolerance)
+
+
+def find_runs(points, offsets, leeway):
     """Starts a new run where several matches agree with each other, and none between them with the old run."""
     runs = []
     strays = deque(maxlen=STRAY_MATCHES)
     for point, offset in zip(points, offsets):
-        if runs and abs(offset - median_low(runs[-1].offsets[-RECENT_MATCHES:])) <= tolerance:
+        if runs and abs(offset - median_low(runs[-1].offsets[-RECENT_MATCHES:])) <= leeway:
             runs[-1].points.append(point)
             runs[-1].offsets.append(offset)
             strays.clear()
         elif not runs or point.guest > runs[-1].points[-1].guest:
             strays.append((point, offset))
-            peers = [stray for stray in strays if abs(stray[1] - offset) <= tolerance]
+            peers = [stray for stray in strays if abs(stray[1] - offset) <= leeway]
             places = len({peer.guest for peer, _ in peers})
             if places >= AGREEING_MATCHES:
                 run = Run([peer for peer, _ in peers], [agreed for _, agreed in peers])
-                if places >= CONFIRMATIONS or not runs or burst_length(runs, run, tolerance):
+                if places >= CONFIRMATIONS or not runs or burst_length(runs, run, leeway):
                     runs.append(run)
                     strays.clear()
 
@@ -161,23 +181,23 @@ def find_runs(points, offsets, tolerance):
     return [Run([points[offsets.index(middle)]], [middle])]
 
 
-def lasting_runs(runs, scaled_tolerance, tolerance):
+def lasting_runs(runs, scaled_leeway, tolerance):
     """Returns the runs that have real jumps between them, and those that were only bursts of bad matches."""
     # Bursts go first, so that one can't outvote the good matches on just one side of it.
-    runs, bursts = join_runs(runs, scaled_tolerance)
-    runs, more_bursts = join_runs(most_in_order(runs, tolerance), scaled_tolerance)
+    runs, bursts = join_runs(runs, scaled_leeway)
+    runs, more_bursts = join_runs(most_in_order(runs, tolerance), scaled_leeway)
     return runs, bursts + more_bursts
 
 
-def join_runs(runs, tolerance):
+def join_runs(runs, leeway):
     """Joins runs that have no real jump between them, and sets aside any burst that separates them."""
     kept, bursts = [], []
     for run in runs:
         while kept:
-            if kept[-1].continues_in(run, tolerance) or kept[-1].slides_into(run):
+            if kept[-1].continues_in(run, leeway) or kept[-1].slides_into(run):
                 kept[-1].extend(run)
                 run = kept.pop()
-            elif count := burst_length(kept, run, tolerance):
+            elif count := burst_length(kept, run, leeway):
                 bursts += kept[-count:]
                 del kept[-count:]
             else:
@@ -186,7 +206,7 @@ def join_runs(runs, tolerance):
     return kept, bursts
 
 
-def burst_length(runs, after, tolerance):
+def burst_length(runs, after, leeway):
     """Returns how many of the last runs are only a burst of bad matches, which `after` undoes."""
     matches = 0
     for count in range(1, len(runs)):
@@ -194,7 +214,7 @@ def burst_length(runs, after, tolerance):
         if matches >= LASTING_MATCHES:
             break
         before = runs[-count - 1]
-        if matches < len(before.points) + len(after.points) and before.continues_in(after, tolerance):
+        if matches < len(before.points) + len(after.points) and before.continues_in(after, leeway):
             return count
     return 0
 
@@ -277,11 +297,13 @@ def rate_within(runs):
 
 
 def best_candidate(points, nominal, tolerance):
+    leeway = leeway_for(points, tolerance)
+
     def cheapest(candidates):
         return min(candidates, key=lambda candidate: candidate.cost)
 
     def candidate_at(rate):
-        return Candidate(points, rate, nominal, tolerance)
+        return Candidate(points, rate, nominal, tolerance, leeway)
 
     tried = set()
 
