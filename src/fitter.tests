@@ -199,6 +199,12 @@ test "matches that would put the audio out of order are bad, however well they a
   expect jumps([4_000_000, 4_000_000, 4_000_000, 0, 0, 0, 0, 0]) == []
 }
 
+test "of groups that are out of order, those with the most matches between them stand" {
+  (before, few, after) = (List.filled(20, 0), List.filled(3, 9000), List.filled(20, 20_000))
+  expect jumps(before + few + List.filled(4, -15_000_000) + after) == [(20, 9000), (25, 20_000)]
+  expect jumps(before + List.filled(4, 15_000_000) + few + after) == [(22, 9000), (27, 20_000)]
+}
+
 test "matches that are out of order by no more than the tolerance may both be right" {
   expect fit(drifting([0, 0, 0, 0, 0] + List.filled(3, -1_000_100 - 240))).jumps.size == 1
   expect fit(drifting([0, 0, 0, 0, 0] + List.filled(3, -1_000_100 - 241))).jumps.size == 0
