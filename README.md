@@ -71,7 +71,7 @@ As the program runs, it checks that Python's numbers are in range. Outside the l
 
 ## What's only tested
 - Finding the right drift and jumps, and where a jump goes between two matches.
-- That one bad match never causes a jump. The proof only says that three matches need it.
+- That one bad match, a short burst of them or noise doesn't cause a jump. The proof only says that three matches need it. Noise near the tolerance, or a clock that changes speed, still can cause one, with no concern. [NOTES.md](NOTES.md) lists such cases.
 - `drift_ppm`, when a `lasting_error` is raised, and which of the two concerns is named.
 - Reading the input and the options, the JSON's field names, the warning for each concern, the error messages, and exit codes 2 and 3.
 
