@@ -1,14 +1,9 @@
 # Notes
 
 ## Open questions
-- **How many matches are "several"?** Three, at different places in the guest's recording.
-- **What is the planned track length?** The host's length, at the host's sample rate. Guest audio from before the host started or after the host stopped has no place there, so the plan lists it as skipped.
-- **What if a lasting jump goes the other way,** as when the host lost audio? No silence can mend that. The plan skips as much of the guest's audio, on the same evidence as a dropout. That keeps the guest in step, but it may cut speech.
-- **Can a guest's clock change speed?** Each guest gets one rate. A clock that wanders by about the tolerance, or more, often gets false jumps. With two matches a minute that raises a concern, but with twenty an hour it often doesn't. Following such a clock would take more than one rate for a guest.
 - **Should a long jump raise a concern?** Today it doesn't. If the first two matches are wrong by the same ten seconds, they look like a real start, and the plan cuts ten seconds of speech or inserts as much silence, with exit code 0. Three bad matches that agree can do the same at the end, or beside a real dropout. A limit on a jump's length would catch these, but would also flag real dropouts.
 - **Should an off match at either end raise a concern?** A dropout before the second match, or with only one or two matches after it, can't be told from bad matches. That end of the track stays out of step, and if the other matches are good, the exit code is 0.
 - **How much drift is believable?** Any, if three matches agree on it. Where the matches come in a few tight clusters, a dropout between two of them can pass for drift, with no concern. A limit such as 200 ppm would expose the longer ones.
-- **Which is worse among noisy matches, a false jump or a missed one?** A false one. So where the noise is near the tolerance, a dropout of less than twice the tolerance is usually missed. Even so, with twenty matches or fewer, such noise gives a false jump in a few plans out of a hundred, and one bad match can tip it.
 
 ## Rules that must always hold
 1. My corrected track is exactly as long as planned: its segments are whole samples, and they add up with no gap or overlap.
@@ -18,6 +13,11 @@
 5. I'm told the error at every match, and it's the error that the listed segments really leave.
 
 ## Other rules
+- The spec's "several" matches are three, at different places in the guest's recording.
+- The planned length is the host's, at the host's sample rate. Guest audio from before the host started or after the host stopped is listed as skipped.
+- Where the host lacks audio that the guest has, the plan cuts that much of the guest's, on the same evidence as a dropout. That keeps the guest in step, but it may cut speech.
+- Each guest has one rate, even if their clock changes speed.
+- A false jump is worse than a missed one. So where the noise is near the tolerance, a dropout of less than twice the tolerance is usually missed.
 - A guest needs at least one match, and a name that no other guest has. A match outside either recording is refused, and so is a sample rate of 0 or one that doesn't fit in 32 bits. Unknown JSON fields are ignored.
 - One match gives an offset at the stated sample rates. Two can show up to 1,000 ppm of drift, and three that agree can show any amount.
 - A repeated match counts once, but is reported each time.

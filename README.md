@@ -39,6 +39,9 @@ The matches only show that a dropout lies between two of them, so its silence go
 
 It exits with 0 for a plan, 1 for a plan with a concern, 2 for bad input and 3 if the output couldn't be written.
 
+## Limits
+Noise near the tolerance, or a clock that wanders by about as much, can cause false jumps. With twenty matches or fewer, such noise gives one in a few plans out of a hundred, and such a clock often does. The remedy is a wider `--tolerance`.
+
 ## What's proved
 Python proposes a rate and jumps, and Stet lays out the samples and decides which jumps stand. Whatever Python proposes, these hold of every plan that's printed. [src/rules.stet](src/rules.stet) states them in the plan's own fields.
 
@@ -71,7 +74,7 @@ As the program runs, it checks that Python's numbers are in range. Outside the l
 
 ## What's only tested
 - Finding the right drift and jumps, and where a jump goes between two matches.
-- That one bad match, a short burst of them or noise doesn't cause a jump. The proof only says that three matches need it. Noise near the tolerance, or a clock that changes speed, still can cause one, with no concern. [NOTES.md](NOTES.md) lists such cases.
+- That one bad match, a short burst of them or noise doesn't cause a jump. The proof only says that three matches need it. Noise near the tolerance, or a clock that changes speed, still can cause one, with no concern.
 - `drift_ppm`, when a `lasting_error` is raised, and which of the two concerns is named.
 - Reading the input and the options, the JSON's field names, the warning for each concern, the error messages, and exit codes 2 and 3.
 
