@@ -121,3 +121,73 @@ test "lost output is reported with 3" with scenarios {
     expect process.wait_for_exit(1m) == 3
   })
 }
+
+// Runs the command on a host who recorded for ten minutes.
+fn run_episode(guests: [Guest]) -> CommandResult {
+  host = Host { sample_rate: 48_000, samples: 28_800_000 }
+  run_command("", input: json.encode(Episode { host, guests }))
+}
+
+// So does this guest. The matches are given as (host, guest).
+fn ten_minutes(
+  name: Str,
+  pairs: [(Size, Size)],
+  sample_rate: episode.SampleRate = 48_000,
+) -> Guest {
+  matches = pairs.map(((host, guest)) => Match { host, guest })
+  Guest { name, sample_rate, samples: 600 * Int(sample_rate), matches }
+}
+
+// A match at each multiple of `step`, which the host has later by one of `shifts`.
+fn spaced(shifts: [Int], step: (Size, Size) = (2_000_000, 2_000_000)) -> List<(Size, Size)> {
+  List.filled_by(shifts.size, i => (Size((i + 1) * step.0 + shifts[i]), Size((i + 1) * step.1)))
+}
+
+// A guest's plan. Each segment is written as its reason, the recorded samples that it takes and the
+// samples that it gives.
+data Summary { concern: Text = "", drift_ppm: F64 = 0.0, segments: Text, errors: List<Int> }
+
+fn summaries(output: CommandResult) -> List<Summary> {
+  json.decode<plan.Plan>(output.stdout).guests.map(guest => Summary {
+    concern: guest.concern?.name else "",
+    drift_ppm: guest.drift_ppm,
+    segments: guest.segments
+      .map(each => "{each.reason.name} {each.guest_samples}>{each.output_samples}")
+      .join(", "),
+    errors: guest.matches.map(each => each.error_samples),
+  })
+}
+
+fn zeros(count: Size) -> List<Int> { List.filled(count, 0) }
+
+// In the host's order, good matches come between the three bad ones.
+test "matches are in a row by their order in the guest's recording" with scenarios {
+  with_tool(() => {
+    pairs = spaced(zeros(4) + List.filled(3, 5_000_000) + zeros(5))
+    output = run_episode([ten_minutes("ann", pairs)])
+    expect output.exit_code == 1 and output.stderr.contains("ann")
+    expect summaries(output) == [
+      Summary {
+        concern: "lasting_error",
+        segments: "drift 28800000>28800000",
+        errors: zeros(4) + List.filled(3, -5_000_000) + zeros(5),
+      },
+    ]
+  })
+}
+
+test "skipped matches can agree when the guest's sample rate isn't the host's" with scenarios {
+  with_tool(() => {
+    pairs = spaced(zeros(9), (2_400_000, 2_205_000))
+      + [(1_200_000, 27_342_000), (1_680_000, 27_783_000), (2_160_000, 28_224_000)]
+    output = run_episode([Guest { ..ten_minutes("ann", pairs, 44_100), samples: 30_000_000 }])
+    expect output.exit_code == 1 and output.stderr.contains("ann")
+    expect summaries(output) == [
+      Summary {
+        concern: "lasting_error",
+        segments: "drift 26460000>28800000, after_host 3540000>0",
+        errors: zeros(9) + [27_600_000, 27_120_000, 26_640_000],
+      },
+    ]
+  })
+}
