@@ -51,7 +51,7 @@ Python proposes a rate and jumps, and Stet lays out the samples and decides whic
 - Each segment's `action` is what its lengths call for, and its `reason` suits that action and its place in the track.
 - A silence or a skip comes in the middle of the track only if three matches, at different places in the stretch after it, are in step with it and would be off without it.
 - Every match is reported, with the error that its segment leaves, to the nearest sample, and with the `status` that agrees with it.
-- A plan has a concern if no match is in step, or if over a quarter are off or skipped. It has none if all are in step. Repeats, and matches skipped within the tolerance of a cut, aren't counted.
+- A guest has a concern just when one applies, as [NOTES.md](NOTES.md) defines them, and it's the first that does.
 
 The layout also does what Python proposes, as far as those rules allow ([src/layout.stet](src/layout.stet)). Here, a sample is one at the lower of the two rates.
 
@@ -75,7 +75,7 @@ As the program runs, it checks that Python's numbers are in range. Outside the l
 ## What's only tested
 - Finding the right drift and jumps, and where a jump goes between two matches.
 - That one bad match, a short burst of them or noise doesn't cause a jump. The proof only says that three matches need it. Noise near the tolerance, or a clock that changes speed, still can cause one, with no concern.
-- `drift_ppm`, when a `lasting_error` is raised, and which of the two concerns is named.
+- That `drift_ppm` is the drift of the rate that was used.
 - Reading the input and the options, the JSON's field names, the warning for each concern, the error messages, and exit codes 2 and 3.
 
 The tests include made-up recordings whose drift and dropouts are known.

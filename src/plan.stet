@@ -57,7 +57,7 @@ pub fn for_episode(episode: Episode, tolerance: Positive) -> Plan {
 fn for_guest(guest: Guest, host: Host, tolerance: Positive) -> GuestPlan {
   claim rules.is_plan_for(result, guest, host, tolerance)
   claim any Fitter.fit(_, _, _) returned answer {
-    result.concern == review.concern(result.matches, result.segments, answer.rate, tolerance)
+    result.concern == rules.due_concern(result.matches, result.segments, answer.rate, tolerance)
   }
 
   // Python is asked about this guest, at the same tolerance.

@@ -22,21 +22,57 @@ pub fn concern(
   rate: Rate,
   tolerance: Size,
 ) -> Concern? {
-  claim rules.is_due(result, results, segments, tolerance)
+  proved require rules.has_equal_repeats(results)
+  claim result == rules.due_concern(results, segments, rate, tolerance)
 
   in_step = results.filter(each => each.status == :in_step)
   missed = results.filter(each => is_missed(each, segments, tolerance))
   if in_step.is_empty() or Set.of(in_step).size < 3 * Set.of(missed).size { return :poor_fit }
-  if missed.is_empty() { return none }
 
-  var counted = in_step + missed
-  counted.sort_by(each => (each.guest, each.host))
-  counted.dedup()
-  for end in 3..=counted.size {
-    if are_missed_together(counted[end - 3..end], rate, tolerance) { return :lasting_error }
-  }
+  spec unordered = in_step + missed
+  counted = in_recorded_order(in_step + missed)
+  proof order_is_ignored(counted, unordered, rate, tolerance)
+  if has_lasting_error(counted, rate, tolerance) { return :lasting_error }
 
   none
+}
+
+// Leaves out repeats.
+fn in_recorded_order(take results: List<MatchResult>) -> List<MatchResult> {
+  proved require rules.has_equal_repeats(results)
+  claim is_in_order(result)
+  claim every each in result { (old results).has(each) }
+  claim every each in old results { result.has(each) }
+
+  var ordered = results.sorted_by(each => (each.guest, each.host))
+  ordered.dedup()
+  ordered
+}
+
+spec fn is_in_order(results: [MatchResult]) -> Bool {
+  every later in 0..results.size {
+    every earlier in 0..later { rules.precedes(results[earlier], results[later]) }
+  }
+}
+
+proof fn order_is_ignored(a: [MatchResult], b: [MatchResult], rate: Rate, tolerance: Size) {
+  require every each in a { b.has(each) }
+  require every each in b { a.has(each) }
+  claim rules.has_lasting_error(a, rate, tolerance) == rules.has_lasting_error(b, rate, tolerance)
+}
+
+fn has_lasting_error(counted: [MatchResult], rate: Rate, tolerance: Size) -> Bool {
+  proved require is_in_order(counted)
+  claim result == rules.has_lasting_error(counted, rate, tolerance)
+
+  for i in 2..counted.size {
+    if are_missed_together(counted[i - 2], counted[i - 1], rate, tolerance)
+        and are_missed_together(counted[i - 1], counted[i], rate, tolerance) {
+      return true
+    }
+  }
+
+  false
 }
 
 // Noise can move a good match just past a cut, so one that's skipped there isn't missed. Its error
@@ -55,13 +91,15 @@ fn plays_near(segment: Correction, guest: Size, tolerance: Size) -> Bool {
     and i128(distance) * segment.output_samples <= i128(tolerance) * segment.guest_samples
 }
 
-fn are_missed_together(row: [MatchResult], rate: Rate, tolerance: Size) -> Bool {
-  row.all(each => each.status != :in_step and agree(each, row[1], rate, tolerance))
+fn are_missed_together(a: MatchResult, b: MatchResult, rate: Rate, tolerance: Size) -> Bool {
+  a.status != :in_step and b.status != :in_step and agree(a, b, rate, tolerance)
 }
 
 // Whether the same shift would put both in step. A skipped match's error doesn't say where it would
 // be played, so that's worked out from the rate.
 fn agree(a: MatchResult, b: MatchResult, rate: Rate, tolerance: Size) -> Bool {
+  claim result == rules.need_same_shift(a, b, rate, tolerance)
+
   if a.status == :off and b.status == :off {
     return (a.error_samples - b.error_samples).abs() <= tolerance
   }

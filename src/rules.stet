@@ -1,6 +1,7 @@
 // The rules in NOTES.md, as they apply to the plan that's written. They use only its fields and
 // the input, and none of the code that makes a plan, so that a slip there can't change them too.
 import ./episode { Guest, Host, Match }
+import ./fitter { Rate }
 import ./plan { Correction, GuestPlan }
 import ./review { Concern, MatchResult }
 import ./segment { is_nearest }
@@ -13,7 +14,15 @@ pub spec fn is_plan_for(plan: GuestPlan, guest: Guest, host: Host, tolerance: In
     and plan.segments.all(each => has_true_action(each) and has_true_reason(each, host))
     and has_confirmed_gaps(plan.segments, guest.matches, host.samples, tolerance)
     and reports_every_match(plan, guest.matches, tolerance)
-    and is_due(plan.concern, plan.matches, plan.segments, tolerance)
+    and has_due_concern(plan, tolerance)
+}
+
+// The plan doesn't give its exact rate. A claim on `plan.for_guest` says that it's Python's.
+spec fn has_due_concern(plan: GuestPlan, tolerance: Int) -> Bool {
+  opaque
+  any fitted: Rate {
+    plan.concern == due_concern(plan.matches, plan.segments, fitted, tolerance)
+  }
 }
 
 // Each segment starts where the one before it ends, in both the recording and the track. Together
@@ -123,20 +132,76 @@ pub spec fn leaves_result(each: Correction, reported: MatchResult, tolerance: In
     }
 }
 
-// A plan passes only with a match in step, and with three for each that it misses, so skipping a
-// match can't hide it. One that has a match in step, and misses none, always passes.
-pub spec fn is_due(
-  concern: Concern?,
+// The first concern that applies. `fitted` is the rate that the audio is played at.
+pub spec fn due_concern(
   matches: [MatchResult],
   segments: [Correction],
+  fitted: Rate,
   tolerance: Int,
-) -> Bool {
+) -> Concern? {
   in_step = matches.filter(each => each.status == :in_step)
   missed = matches.filter(each => is_missed(each, segments, tolerance))
   if in_step.is_empty() or Set.of(in_step).size < 3 * Set.of(missed).size {
-    concern is not none
+    :poor_fit
+  } else if has_lasting_error(in_step + missed, fitted, tolerance) {
+    :lasting_error
   } else {
-    concern is none or not missed.is_empty()
+    none
+  }
+}
+
+// Three in a row are missed, and the shift that would put the middle one in step would do for all.
+pub spec fn has_lasting_error(counted: [MatchResult], fitted: Rate, tolerance: Int) -> Bool {
+  any middle in counted {
+    (any before in counted {
+      are_missed_neighbors(before, middle, counted, fitted, tolerance)
+    })
+      and any after in counted {
+        are_missed_neighbors(middle, after, counted, fitted, tolerance)
+      }
+  }
+}
+
+// `b` is the next match after `a`, both are missed, and one shift would put both in step.
+pub spec fn are_missed_neighbors(
+  a: MatchResult,
+  b: MatchResult,
+  counted: [MatchResult],
+  fitted: Rate,
+  tolerance: Int,
+) -> Bool {
+  precedes(a, b)
+    and (every other in counted { not (precedes(a, other) and precedes(other, b)) })
+    and a.status != :in_step
+    and b.status != :in_step
+    and need_same_shift(a, b, fitted, tolerance)
+}
+
+// The order is that of the guest's recording. The host's only breaks a tie.
+pub spec fn precedes(a: MatchResult, b: MatchResult) -> Bool {
+  a.guest < b.guest or (a.guest == b.guest and a.host < b.host)
+}
+
+// A skipped match is measured from the cut, so if either is skipped, their offsets are compared.
+pub spec fn need_same_shift(a: MatchResult, b: MatchResult, fitted: Rate, tolerance: Int) -> Bool {
+  if a.status == :off and b.status == :off {
+    (a.error_samples - b.error_samples).abs() <= tolerance
+  } else {
+    (scaled_offset(a, fitted) - scaled_offset(b, fitted)).abs() <= tolerance * fitted.guest
+  }
+}
+
+// `host - guest * rate`, times `fitted.guest` to keep it whole.
+spec fn scaled_offset(reported: MatchResult, fitted: Rate) -> Int {
+  reported.host * fitted.guest - reported.guest * fitted.host
+}
+
+// A match that's given twice has the same result both times.
+pub spec fn has_equal_repeats(matches: [MatchResult]) -> Bool {
+  every a in matches {
+    every b in matches {
+      if a.guest == b.guest and a.host == b.host { a == b }
+    }
   }
 }
 
