@@ -191,3 +191,50 @@ test "skipped matches can agree when the guest's sample rate isn't the host's" w
     ]
   })
 }
+
+test "a plan that cuts ten seconds from the middle gets a warning" with scenarios {
+  with_tool(() => {
+    output = run_episode([ten_minutes("ann", spaced([480_000, 480_000] + zeros(10)))])
+    expect output.exit_code == 1
+    expect output.stderr
+      == "driftplan: check the plan for \"ann\": "
+        + "listen where it inserts or cuts over a second in the middle of the track\n"
+    expect summaries(output) == [
+      Summary {
+        concern: "long_jump",
+        segments: "late_start 0>480000, drift 4760000>4760000, host_gap 480000>0, "
+          + "drift 23560000>23560000",
+        errors: zeros(12),
+      },
+    ]
+  })
+}
+
+// Six matches at 44,100 Hz, of which the last three are later in one of the recordings.
+fn with_jump(name: Str, dropout: Size = 0, host_gap: Size = 0) -> Guest {
+  pairs = spaced(zeros(6), (2_400_000, 2_205_000))
+  later = pairs[3..].map(((host, guest)) => (Size(host + dropout), Size(guest + host_gap)))
+  ten_minutes(name, pairs[..3] + later, 44_100)
+}
+
+test "a jump of exactly a second passes, and one that's a sample longer doesn't" with scenarios {
+  with_tool(() => {
+    output = run_episode([
+      with_jump("ann", dropout: 48_000),
+      with_jump("bob", dropout: 48_001),
+      with_jump("cat", host_gap: 44_100),
+      with_jump("dan", host_gap: 44_101),
+    ])
+
+    expect output.exit_code == 1 and output.stderr.contains("dan")
+    plans = summaries(output)
+    expect plans.map(each => each.concern) == ["", "long_jump", "", "long_jump"]
+    expect plans.all(each => each.drift_ppm == 0.0 and each.errors == zeros(6))
+    expect plans.map(each => each.segments) == [
+      "drift 7717500>8400000, dropout 0>48000, drift 18698400>20352000, after_host 44100>0",
+      "drift 7717500>8400000, dropout 0>48001, drift 18698399>20351999, after_host 44101>0",
+      "drift 7717500>8400000, host_gap 44100>0, drift 18698400>20352000, early_end 0>48000",
+      "drift 7717500>8400000, host_gap 44101>0, drift 18698399>20351999, early_end 0>48001",
+    ]
+  })
+}
