@@ -15,6 +15,17 @@ pub spec fn is_plan_for(plan: GuestPlan, guest: Guest, host: Host, tolerance: In
     and has_confirmed_gaps(plan.segments, guest.matches, host.samples, tolerance)
     and reports_every_match(plan, guest.matches, tolerance)
     and has_due_concern(plan, tolerance)
+    and (plan.concern is not none or needs_no_listener(plan, guest, host))
+}
+
+// A plan with no concern is applied unheard. So whatever its reason, no silence or skip in the
+// middle of the track lasts over a second.
+spec fn needs_no_listener(plan: GuestPlan, guest: Guest, host: Host) -> Bool {
+  every gap in plan.segments {
+    if gap.action != :resample and gap.output_start > 0 and output_end(gap) < host.samples {
+      gap.output_samples <= host.sample_rate and gap.guest_samples <= guest.sample_rate
+    }
+  }
 }
 
 // The plan doesn't give its exact rate. A claim on `plan.for_guest` says that it's Python's.
