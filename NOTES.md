@@ -1,7 +1,6 @@
 # Notes
 
 ## Open questions
-- **Should a long jump raise a concern?** Today it doesn't. If the first two matches are wrong by the same ten seconds, they look like a real start, and the plan cuts ten seconds of speech or inserts as much silence, with exit code 0. Three bad matches that agree can do the same at the end, or beside a real dropout. A limit on a jump's length would catch these, but would also flag real dropouts.
 - **Should an off match at either end raise a concern?** A dropout before the second match, or with only one or two matches after it, can't be told from bad matches. That end of the track stays out of step, and if the other matches are good, the exit code is 0.
 - **How much drift is believable?** Any, if three matches agree on it. Where the matches come in a few tight clusters, a dropout between two of them can pass for drift, with no concern. A limit such as 200 ppm would expose the longer ones.
 
@@ -11,6 +10,8 @@
 3. Nothing that I recorded disappears unless the plan lists it as skipped.
 4. No silence or cut is put in the middle of my track unless three later matches confirm that same jump. One bad match never causes one.
 5. I'm told the error at every match, and it's the error that the listed segments really leave.
+6. No plan that inserts or cuts over a second at once in the middle of my track exits with 0.
+7. I get a concern just when one applies, and it's the first that does.
 
 ## Other rules
 - The spec's "several" matches are three, at different places in the guest's recording.
@@ -26,5 +27,5 @@
 - If the groups of matches that are left could all be right only with audio out of order, the plan keeps the groups that fit in order and have the most matches.
 - The tolerance is rounded up to whole samples at the host's rate.
 - A match in skipped audio has its error measured from the cut.
-- A plan misses a match that's off or skipped. A skipped one that's within the tolerance of the cut, in both recordings, counts neither as missed nor as in step.
-- `poor_fit` means that over a quarter of the matches are missed, or that none is in step. `lasting_error` means that three in a row are missed, and the shift that would put the middle one in step would do for all three.
+- Of two matches at the same place in the guest's recording, the one that's earlier in the host's comes first.
+- Two matches that are off need the same shift if their errors are within the tolerance of each other. If either is skipped, their offsets at the fitted rate are compared instead.

@@ -17,7 +17,7 @@ The plan is JSON. Every corrected track has the host's `sample_rate` and length 
 - `drift_ppm`: how much faster their clock ran than the host's.
 - `segments`, to apply in order. Each turns `guest_samples` of the recording from `guest_start` into `output_samples` of the track from `output_start`.
 - `matches`, in the order given. `error_samples` is how late the guest is after correction, and `status` is `in_step`, `off` (beyond the tolerance) or `skipped` (in audio that's left out).
-- `concern`, only if someone should check the plan: `poor_fit` or `lasting_error`.
+- `concern`, only if someone should check the plan.
 
 | `action` | `reason` |
 |-|-|
@@ -39,6 +39,17 @@ The matches only show that a dropout lies between two of them, so its silence go
 
 It exits with 0 for a plan, 1 for a plan with a concern, 2 for bad input and 3 if the output couldn't be written.
 
+## Concerns
+A guest has one `concern` at most, which is the first of these that applies. Each gives a warning on standard error, and exit code 1.
+
+| `concern` | What it means |
+|-|-|
+| `poor_fit` | Over a quarter of the matches are missed, or none is in step. |
+| `lasting_error` | Three matches in a row are missed, and the shift that would put the middle one in step would do for all three. |
+| `long_jump` | A `dropout` or a `host_gap` lasts over a second. It may be real, but someone should listen. Silences and skips at the ends of the track don't count. |
+
+A match is missed if it's `off` or `skipped`. Matches are taken in the order of the guest's recording, and a repeat counts once. One that's skipped within the tolerance of the cut, in both recordings, isn't counted at all.
+
 ## Limits
 Noise near the tolerance, or a clock that wanders by about as much, can cause false jumps. With twenty matches or fewer, such noise gives one in a few plans out of a hundred, and such a clock often does. The remedy is a wider `--tolerance`.
 
@@ -51,7 +62,8 @@ Python proposes a rate and jumps, and Stet lays out the samples and decides whic
 - Each segment's `action` is what its lengths call for, and its `reason` suits that action and its place in the track.
 - A silence or a skip comes in the middle of the track only if three matches, at different places in the stretch after it, are in step with it and would be off without it.
 - Every match is reported, with the error that its segment leaves, to the nearest sample, and with the `status` that agrees with it.
-- A guest has a concern just when one applies, as [NOTES.md](NOTES.md) defines them, and it's the first that does.
+- A guest has a concern just when one applies, and it's the first that does.
+- A plan with no concern has no silence or skip of over a second in the middle of the track.
 
 The layout also does what Python proposes, as far as those rules allow ([src/layout.stet](src/layout.stet)). Here, a sample is one at the lower of the two rates.
 

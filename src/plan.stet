@@ -57,7 +57,7 @@ pub fn for_episode(episode: Episode, tolerance: Positive) -> Plan {
 fn for_guest(guest: Guest, host: Host, tolerance: Positive) -> GuestPlan {
   claim rules.is_plan_for(result, guest, host, tolerance)
   claim any Fitter.fit(_, _, _) returned answer {
-    result.concern == rules.due_concern(result.matches, result.segments, answer.rate, tolerance)
+    rules.has_due_concern_at(answer.rate, result, guest, host, tolerance)
   }
 
   // Python is asked about this guest, at the same tolerance.
@@ -85,10 +85,14 @@ fn for_guest(guest: Guest, host: Host, tolerance: Positive) -> GuestPlan {
   track = layout.lay_out(fit, end, Evidence { matches: guest.matches, tolerance })
   matches = guest.matches.map(pair => match_result(track, pair, tolerance))
   segments = corrections(track)
+  prove every reported in matches {
+    any each in segments { rules.leaves_result(each, reported, tolerance) }
+  }
+
   GuestPlan {
     name: guest.name,
     drift_ppm: drift_ppm(fit.rate, nominal),
-    concern: review.concern(matches, segments, fit.rate, tolerance),
+    concern: review.concern(matches, segments, fit.rate, nominal, tolerance),
     segments,
     matches,
   }

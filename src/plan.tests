@@ -144,10 +144,12 @@ test "known drift and dropouts are recovered from noisy matches" {
     240,
   )
 
-  expect (plan.drift_ppm - F64(ppm)).abs() < 1.0 and plan.concern is none
+  expect (plan.drift_ppm - F64(ppm)).abs() < 1.0
   jumps = interruptions(plan)
   expect jumps.size == losses.size
   for i, jump in jumps { expect (jump.output_samples - losses[i]).abs() <= 96 }
+  is_long = jumps.any(jump => jump.output_samples > 48_000)
+  expect plan.concern == if is_long { :long_jump } else { none }
   for i, reported in plan.matches { expect (reported.status == :in_step) == (i % 7 != 3) }
 }
 

@@ -13,17 +13,20 @@ pub data MatchResult { host: Size, guest: Size, error_samples: Int, status: Stat
 pub table Concern | message: Str {
   poor_fit        | "too few of the matches are in step"
   lasting_error   | "three matches in a row are off by about the same amount"
+  long_jump       | "listen where it inserts or cuts over a second in the middle of the track"
 }
 
 // Scattered bad matches are normal. Many of them, or several that agree, suggest a wrong plan.
+// `rate` is the fitted one, and `nominal` has the two sample rates.
 pub fn concern(
   results: [MatchResult],
   segments: [Correction],
   rate: Rate,
+  nominal: Rate,
   tolerance: Size,
 ) -> Concern? {
   proved require rules.has_equal_repeats(results)
-  claim result == rules.due_concern(results, segments, rate, tolerance)
+  claim result == rules.due_concern(results, segments, rate, nominal, tolerance)
 
   in_step = results.filter(each => each.status == :in_step)
   missed = results.filter(each => is_missed(each, segments, tolerance))
@@ -33,6 +36,7 @@ pub fn concern(
   counted = in_recorded_order(in_step + missed)
   proof order_is_ignored(counted, unordered, rate, tolerance)
   if has_lasting_error(counted, rate, tolerance) { return :lasting_error }
+  if segments.any(each => is_long_jump(each, nominal)) { return :long_jump }
 
   none
 }
@@ -106,4 +110,13 @@ fn agree(a: MatchResult, b: MatchResult, rate: Rate, tolerance: Size) -> Bool {
 
   apart = i128(a.guest - b.guest) * rate.host - i128(a.host - b.host) * rate.guest
   apart.abs() <= i128(tolerance) * rate.guest
+}
+
+// Real or not, a jump of over a second needs a listener.
+fn is_long_jump(segment: Correction, nominal: Rate) -> Bool {
+  match segment.reason {
+    :dropout => segment.output_samples > nominal.host
+    :host_gap => segment.guest_samples > nominal.guest
+    else => false
+  }
 }

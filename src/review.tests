@@ -16,7 +16,8 @@ fn concern_for(matches: [MatchResult]) -> Concern? {
     output_samples: 2000,
   }
 
-  concern(matches, [played], Rate { host: 1, guest: 1 }, 5)
+  rate = Rate { host: 8000, guest: 8000 }
+  concern(matches, [played], rate, rate, 5)
 }
 
 test "up to a quarter of the matches may be off, and a repeat counts once" {

@@ -14,7 +14,7 @@ pub spec fn is_plan_for(plan: GuestPlan, guest: Guest, host: Host, tolerance: In
     and plan.segments.all(each => has_true_action(each) and has_true_reason(each, host))
     and has_confirmed_gaps(plan.segments, guest.matches, host.samples, tolerance)
     and reports_every_match(plan, guest.matches, tolerance)
-    and has_due_concern(plan, tolerance)
+    and has_due_concern(plan, guest, host, tolerance)
     and (plan.concern is not none or needs_no_listener(plan, guest, host))
 }
 
@@ -29,11 +29,20 @@ spec fn needs_no_listener(plan: GuestPlan, guest: Guest, host: Host) -> Bool {
 }
 
 // The plan doesn't give its exact rate. A claim on `plan.for_guest` says that it's Python's.
-spec fn has_due_concern(plan: GuestPlan, tolerance: Int) -> Bool {
+spec fn has_due_concern(plan: GuestPlan, guest: Guest, host: Host, tolerance: Int) -> Bool {
   opaque
-  any fitted: Rate {
-    plan.concern == due_concern(plan.matches, plan.segments, fitted, tolerance)
-  }
+  any fitted: Rate { has_due_concern_at(fitted, plan, guest, host, tolerance) }
+}
+
+pub spec fn has_due_concern_at(
+  fitted: Rate,
+  plan: GuestPlan,
+  guest: Guest,
+  host: Host,
+  tolerance: Int,
+) -> Bool {
+  nominal = Rate { host: host.sample_rate, guest: guest.sample_rate }
+  plan.concern == due_concern(plan.matches, plan.segments, fitted, nominal, tolerance)
 }
 
 // Each segment starts where the one before it ends, in both the recording and the track. Together
@@ -143,19 +152,25 @@ pub spec fn leaves_result(each: Correction, reported: MatchResult, tolerance: In
     }
 }
 
-// The first concern that applies. `fitted` is the rate that the audio is played at.
+// The first concern that applies. `fitted` is the rate that the audio is played at, and `nominal`
+// has the two sample rates.
 pub spec fn due_concern(
   matches: [MatchResult],
   segments: [Correction],
   fitted: Rate,
+  nominal: Rate,
   tolerance: Int,
 ) -> Concern? {
+  opaque
   in_step = matches.filter(each => each.status == :in_step)
   missed = matches.filter(each => is_missed(each, segments, tolerance))
   if in_step.is_empty() or Set.of(in_step).size < 3 * Set.of(missed).size {
     :poor_fit
   } else if has_lasting_error(in_step + missed, fitted, tolerance) {
     :lasting_error
+  } else if segments.any(each => each.reason == :dropout and each.output_samples > nominal.host)
+      or segments.any(each => each.reason == :host_gap and each.guest_samples > nominal.guest) {
+    :long_jump
   } else {
     none
   }
