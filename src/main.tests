@@ -238,3 +238,28 @@ test "a jump of exactly a second passes, and one that's a sample longer doesn't"
     ]
   })
 }
+
+// Half a second was lost between the two clusters.
+test "a dropout that passes for a large drift gets a warning" with scenarios {
+  with_tool(() => {
+    early: List<(Size, Size)> = [(480_000, 480_000), (528_000, 528_000), (576_000, 576_000)]
+    late: List<(Size, Size)> = [
+      (28_024_000, 28_000_000),
+      (28_072_000, 28_048_000),
+      (28_120_000, 28_096_000),
+    ]
+    output = run_episode([ten_minutes("ann", early + late)])
+    expect output.exit_code == 1
+    expect output.stderr
+      == "driftplan: check the plan for \"ann\": "
+        + "the drift is over 200 ppm, so look for lost audio or a wrong sample rate\n"
+    expect summaries(output) == [
+      Summary {
+        concern: "odd_drift",
+        drift_ppm: -871.333,
+        segments: "before_host 460>0, drift 28774905>28800000, after_host 24635>0",
+        errors: [-42, 0, 42, -41, 1, 43],
+      },
+    ]
+  })
+}
