@@ -18,10 +18,10 @@ pub spec fn is_plan_for(plan: GuestPlan, guest: Guest, host: Host, tolerance: In
     and (plan.concern is not none or needs_no_listener(plan, guest, host))
 }
 
-// A plan with no concern is applied unheard. So whatever its reason, no silence or skip in the
-// middle of the track lasts over a second.
+// A plan with no concern is applied unheard. So its drift is within 200 ppm, and whatever its
+// reason, no silence or skip in the middle of the track lasts over a second.
 spec fn needs_no_listener(plan: GuestPlan, guest: Guest, host: Host) -> Bool {
-  every gap in plan.segments {
+  -200.0 <= plan.drift_ppm <= 200.0 and every gap in plan.segments {
     if gap.action != :resample and gap.output_start > 0 and output_end(gap) < host.samples {
       gap.output_samples <= host.sample_rate and gap.guest_samples <= guest.sample_rate
     }
