@@ -2,7 +2,6 @@
 
 ## Open questions
 - **Should an off match at either end raise a concern?** A dropout before the second match, or with only one or two matches after it, can't be told from bad matches. That end of the track stays out of step, and if the other matches are good, the exit code is 0.
-- **How much drift is believable?** Any, if three matches agree on it. Where the matches come in a few tight clusters, a dropout between two of them can pass for drift, with no concern. A limit such as 200 ppm would expose the longer ones.
 
 ## Rules that must always hold
 1. My corrected track is exactly as long as planned: its segments are whole samples, and they add up with no gap or overlap.
@@ -10,7 +9,7 @@
 3. Nothing that I recorded disappears unless the plan lists it as skipped.
 4. No silence or cut is put in the middle of my track unless three later matches confirm that same jump. One bad match never causes one.
 5. I'm told the error at every match, and it's the error that the listed segments really leave.
-6. No plan that inserts or cuts over a second at once in the middle of my track exits with 0.
+6. No plan that inserts or cuts over a second at once in the middle of my track, or that has over 200 ppm of drift, exits with 0.
 7. I get a concern just when one applies, and it's the first that does.
 
 ## Other rules
@@ -20,7 +19,7 @@
 - Each guest has one rate, even if their clock changes speed.
 - A false jump is worse than a missed one. So where the noise is near the tolerance, a dropout of less than twice the tolerance is usually missed.
 - A guest needs at least one match, and a name that no other guest has. A match outside either recording is refused, and so is a sample rate of 0 or one that doesn't fit in 32 bits. Unknown JSON fields are ignored.
-- One match gives an offset at the stated sample rates. Two can show up to 1,000 ppm of drift, and three that agree can show any amount.
+- One match gives an offset at the stated sample rates. Two can show up to 1,000 ppm of drift, and three that agree can show any amount. Over 200 ppm, the plan still follows it, with a concern.
 - A repeated match counts once, but is reported each time.
 - A jump needs two agreeing matches before it. It has to exceed the tolerance, or up to twice that where the matches are so noisy that good ones differ by as much. If there are only two before it, it has to exceed that from each of them. If drift alone explains the matches about as well, there's no jump, which can hide a small dropout where matches are few or far apart.
 - A jump, or several in a row, that's undone within nine matches is taken for bad matches, unless they're as many as those on both sides together. It takes two agreeing matches to undo one.

@@ -263,3 +263,38 @@ test "a dropout that passes for a large drift gets a warning" with scenarios {
     ]
   })
 }
+
+// A match at the start and two more, between which the guest's clock gains `gain` in 10,000,000.
+fn with_drift(name: Str, gain: Int) -> Guest {
+  ten_minutes(name, [(0, 0)] + spaced([0, 0], (10_000_000, Size(10_000_000 + gain))))
+}
+
+test "200 ppm, a late start and stray matches at the end all pass" with scenarios {
+  with_tool(() => {
+    output = run_episode([
+      with_drift("ann", 2000),
+      with_drift("bob", -2000),
+      ten_minutes("cat", spaced(List.filled(7, 480_000) + [504_000])),
+      ten_minutes("dan", spaced(zeros(6) + [24_000, 24_241])),
+    ])
+
+    expect output.exit_code == 0 and output.stderr == ""
+    expect summaries(output) == [
+      Summary {
+        drift_ppm: 200.0,
+        segments: "drift 28800000>28794241, early_end 0>5759",
+        errors: zeros(3),
+      },
+      Summary {
+        drift_ppm: -200.0,
+        segments: "drift 28794240>28800000, after_host 5760>0",
+        errors: zeros(3),
+      },
+      Summary {
+        segments: "late_start 0>480000, drift 28320000>28320000, after_host 480000>0",
+        errors: zeros(7) + [-24_000],
+      },
+      Summary { segments: "drift 28800000>28800000", errors: zeros(6) + [-24_000, -24_241] },
+    ]
+  })
+}

@@ -89,10 +89,11 @@ fn for_guest(guest: Guest, host: Host, tolerance: Positive) -> GuestPlan {
     any each in segments { rules.leaves_result(each, reported, tolerance) }
   }
 
+  drift = drift_ppm(fit.rate, nominal)
   GuestPlan {
     name: guest.name,
-    drift_ppm: drift_ppm(fit.rate, nominal),
-    concern: review.concern(matches, segments, fit.rate, nominal, tolerance),
+    drift_ppm: drift,
+    concern: review.concern(matches, segments, fit.rate, nominal, drift, tolerance),
     segments,
     matches,
   }
@@ -117,8 +118,8 @@ fn match_result(track: Track, pair: Match, tolerance: Positive) -> MatchResult {
   MatchResult { host: pair.host, guest: pair.guest, error_samples: error, status }
 }
 
-// How much faster the guest's clock ran than the host's, to three places. It's only for people to
-// read: no length comes from it.
+// How much faster the guest's clock ran than the host's, to three places. No length comes from it,
+// but `odd_drift` goes by this rounded number, since that's the one that people read.
 fn drift_ppm(fitted: Rate, nominal: Rate) -> F64 {
   speed = F64(fitted.guest) / F64(fitted.host) * F64(nominal.host) / F64(nominal.guest)
   ppm = ((speed - 1.0) * 1e9).round() / 1e3

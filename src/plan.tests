@@ -120,6 +120,20 @@ test "noise up to the tolerance rarely adds or hides a jump" {
   expect wrong <= 3
 }
 
+// The matches are 10,000,000,000 of the guest's samples apart, so each extra one is 0.0001 ppm.
+test "the limit on drift goes by the number that's printed, either way and at any sample rate" {
+  (extra, printed) = each((2_000_004, 200.0), (2_000_006, 200.001))
+  sign = each(1, -1)
+  (sample_rate, host_step): (SampleRate, Int) =
+    each((48_000, 10_000_000_000), (16_000, 30_000_000_000))
+  guest_step = 10_000_000_000 + sign * extra
+  matches = List.filled_by(3, i => Match { host: i * host_step, guest: i * guest_step })
+  guest = Guest { name: "ann", sample_rate, samples: 3 * guest_step, matches }
+  plan = for_guest(guest, Host { sample_rate: 48_000, samples: 3 * host_step }, 240)
+  expect plan.drift_ppm == F64(sign) * printed
+  expect plan.concern == if printed == 200.0 { none } else { :odd_drift }
+}
+
 // Makes up an hour's recording whose drift and dropouts are known. Its 120 matches are up to 1 ms
 // off, and every seventh is plain wrong.
 test "known drift and dropouts are recovered from noisy matches" {
@@ -148,8 +162,15 @@ test "known drift and dropouts are recovered from noisy matches" {
   jumps = interruptions(plan)
   expect jumps.size == losses.size
   for i, jump in jumps { expect (jump.output_samples - losses[i]).abs() <= 96 }
-  is_long = jumps.any(jump => jump.output_samples > 48_000)
-  expect plan.concern == if is_long { :long_jump } else { none }
+  expect plan.concern
+    == if jumps.any(jump => jump.output_samples > 48_000) {
+      :long_jump
+    } else if plan.drift_ppm.abs() > 200.0 {
+      :odd_drift
+    } else {
+      none
+    }
+
   for i, reported in plan.matches { expect (reported.status == :in_step) == (i % 7 != 3) }
 }
 

@@ -14,7 +14,11 @@ pub table Concern | message: Str {
   poor_fit        | "too few of the matches are in step"
   lasting_error   | "three matches in a row are off by about the same amount"
   long_jump       | "listen where it inserts or cuts over a second in the middle of the track"
+  odd_drift       | "the drift is over 200 ppm, so look for lost audio or a wrong sample rate"
 }
+
+// A real clock seldom drifts more, but a dropout between clusters of matches can look as if it did.
+const max_drift_ppm = 200.0
 
 // Scattered bad matches are normal. Many of them, or several that agree, suggest a wrong plan.
 // `rate` is the fitted one, and `nominal` has the two sample rates.
@@ -23,10 +27,11 @@ pub fn concern(
   segments: [Correction],
   rate: Rate,
   nominal: Rate,
+  drift_ppm: F64,
   tolerance: Size,
 ) -> Concern? {
   proved require rules.has_equal_repeats(results)
-  claim result == rules.due_concern(results, segments, rate, nominal, tolerance)
+  claim result == rules.due_concern(results, segments, rate, nominal, drift_ppm, tolerance)
 
   in_step = results.filter(each => each.status == :in_step)
   missed = results.filter(each => is_missed(each, segments, tolerance))
@@ -37,6 +42,7 @@ pub fn concern(
   proof order_is_ignored(counted, unordered, rate, tolerance)
   if has_lasting_error(counted, rate, tolerance) { return :lasting_error }
   if segments.any(each => is_long_jump(each, nominal)) { return :long_jump }
+  if not (-max_drift_ppm <= drift_ppm <= max_drift_ppm) { return :odd_drift }
 
   none
 }

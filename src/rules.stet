@@ -42,7 +42,8 @@ pub spec fn has_due_concern_at(
   tolerance: Int,
 ) -> Bool {
   nominal = Rate { host: host.sample_rate, guest: guest.sample_rate }
-  plan.concern == due_concern(plan.matches, plan.segments, fitted, nominal, tolerance)
+  plan.concern
+    == due_concern(plan.matches, plan.segments, fitted, nominal, plan.drift_ppm, tolerance)
 }
 
 // Each segment starts where the one before it ends, in both the recording and the track. Together
@@ -159,6 +160,7 @@ pub spec fn due_concern(
   segments: [Correction],
   fitted: Rate,
   nominal: Rate,
+  drift_ppm: F64,
   tolerance: Int,
 ) -> Concern? {
   opaque
@@ -171,6 +173,8 @@ pub spec fn due_concern(
   } else if segments.any(each => each.reason == :dropout and each.output_samples > nominal.host)
       or segments.any(each => each.reason == :host_gap and each.guest_samples > nominal.guest) {
     :long_jump
+  } else if not (-200.0 <= drift_ppm <= 200.0) {
+    :odd_drift
   } else {
     none
   }
