@@ -298,3 +298,52 @@ test "200 ppm, a late start and stray matches at the end all pass" with scenario
     ]
   })
 }
+
+// Bob's are at the start of his recording, though they're last in the list and in the host's.
+test "two matches that are off together at either end get a warning" with scenarios {
+  with_tool(() => {
+    output = run_episode([
+      ten_minutes("ann", spaced(zeros(10) + [24_000, 24_000])),
+      ten_minutes("bob", spaced([20_000_000, 20_000_240] + zeros(6)).reversed()),
+    ])
+
+    expect output.exit_code == 1
+    advice = "listen to the ends, since the first or last two matches are off together"
+    expect output.stderr
+      == "driftplan: check the plan for \"ann\": {advice}\n"
+        + "driftplan: check the plan for \"bob\": {advice}\n"
+    segments = "drift 28800000>28800000"
+    expect summaries(output) == [
+      Summary { concern: "unsure_end", segments, errors: zeros(10) + [-24_000, -24_000] },
+      Summary { concern: "unsure_end", segments, errors: zeros(6) + [-20_000_240, -20_000_000] },
+    ]
+  })
+}
+
+test "an unsure end comes before a long jump, and that before an odd drift" with scenarios {
+  with_tool(() => {
+    pairs = spaced(zeros(3) + List.filled(3, 96_000) + [120_000, 120_000], (2_000_000, 2_001_000))
+    output = run_episode([
+      ten_minutes("ann", pairs),
+      ten_minutes("bob", pairs[..6]),
+      with_drift("cat", 2001),
+    ])
+    expect output.exit_code == 1 and output.stderr.contains("cat")
+    segments = "drift 7003500>7000000, dropout 0>96000, drift 21714852>21704000, after_host 81648>0"
+    expect summaries(output) == [
+      Summary {
+        concern: "unsure_end",
+        drift_ppm: 500.0,
+        segments,
+        errors: zeros(6) + [-24_000, -24_000],
+      },
+      Summary { concern: "long_jump", drift_ppm: 500.0, segments, errors: zeros(6) },
+      Summary {
+        concern: "odd_drift",
+        drift_ppm: 200.1,
+        segments: "drift 28800000>28794238, early_end 0>5762",
+        errors: zeros(3),
+      },
+    ]
+  })
+}
