@@ -13,6 +13,7 @@ pub data MatchResult { host: Size, guest: Size, error_samples: Int, status: Stat
 pub table Concern | message: Str {
   poor_fit        | "too few of the matches are in step"
   lasting_error   | "three matches in a row are off by about the same amount"
+  unsure_end      | "listen to the ends, since the first or last two matches are off together"
   long_jump       | "listen where it inserts or cuts over a second in the middle of the track"
   odd_drift       | "the drift is over 200 ppm, so look for lost audio or a wrong sample rate"
 }

@@ -170,6 +170,8 @@ pub spec fn due_concern(
     :poor_fit
   } else if has_lasting_error(in_step + missed, fitted, tolerance) {
     :lasting_error
+  } else if has_unsure_end(in_step + missed, fitted, tolerance) {
+    :unsure_end
   } else if segments.any(each => each.reason == :dropout and each.output_samples > nominal.host)
       or segments.any(each => each.reason == :host_gap and each.guest_samples > nominal.guest) {
     :long_jump
@@ -189,6 +191,17 @@ pub spec fn has_lasting_error(counted: [MatchResult], fitted: Rate, tolerance: I
       and any after in counted {
         are_missed_neighbors(middle, after, counted, fitted, tolerance)
       }
+  }
+}
+
+// The first two, or the last two, are missed, and one shift would put both in step.
+pub spec fn has_unsure_end(counted: [MatchResult], fitted: Rate, tolerance: Int) -> Bool {
+  any a in counted {
+    any b in counted {
+      are_missed_neighbors(a, b, counted, fitted, tolerance)
+        and ((every other in counted { not precedes(other, a) })
+          or every other in counted { not precedes(b, other) })
+    }
   }
 }
 
