@@ -1,7 +1,7 @@
 # Notes
 
 ## Open questions
-- **Should an off match at either end raise a concern?** A dropout before the second match, or with only one or two matches after it, can't be told from bad matches. That end of the track stays out of step, and if the other matches are good, the exit code is 0.
+None.
 
 ## Rules that must always hold
 1. My corrected track is exactly as long as planned: its segments are whole samples, and they add up with no gap or overlap.
@@ -10,7 +10,7 @@
 4. No silence or cut is put in the middle of my track unless three later matches confirm that same jump. One bad match never causes one.
 5. I'm told the error at every match, and it's the error that the listed segments really leave.
 6. No plan that inserts or cuts over a second at once in the middle of my track, or that has over 200 ppm of drift, exits with 0.
-7. I get a concern just when one applies, and it's the first that does.
+7. I get a concern just when one of the five applies, and it's the first that does.
 
 ## Other rules
 - The spec's "several" matches are three, at different places in the guest's recording.

@@ -46,6 +46,7 @@ A guest has one `concern` at most, which is the first of these that applies. Eac
 |-|-|
 | `poor_fit` | Over a quarter of the matches are missed, or none is in step. |
 | `lasting_error` | Three matches in a row are missed, and the shift that would put the middle one in step would do for all three. |
+| `unsure_end` | The first two matches, or the last two, are missed, and the shift that would put one in step would do for the other. That end may be out of step, but two matches can't confirm a jump. |
 | `long_jump` | A `dropout` or a `host_gap` lasts over a second. It may be real, but someone should listen. Silences and skips at the ends of the track don't count. |
 | `odd_drift` | `drift_ppm`, as printed, is over 200 or under -200. Lost audio may have passed for drift, or a sample rate may be wrong. |
 
@@ -63,7 +64,7 @@ Python proposes a rate and jumps, and Stet lays out the samples and decides whic
 - Each segment's `action` is what its lengths call for, and its `reason` suits that action and its place in the track.
 - A silence or a skip comes in the middle of the track only if three matches, at different places in the stretch after it, are in step with it and would be off without it.
 - Every match is reported, with the error that its segment leaves, to the nearest sample, and with the `status` that agrees with it.
-- A guest has a concern just when one applies, and it's the first that does.
+- A guest has a concern just when one of the five applies, and it's the first that does.
 - A plan with no concern has a `drift_ppm` from -200 to 200, and no silence or skip of over a second in the middle of the track.
 
 The layout also does what Python proposes, as far as those rules allow ([src/layout.stet](src/layout.stet)). Here, a sample is one at the lower of the two rates.

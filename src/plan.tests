@@ -36,6 +36,20 @@ test "three skipped matches that agree with each other are a concern" {
   expect plan.matches[20..].all(each => each.status == :skipped) and plan.concern == :lasting_error
 }
 
+// The guest's clock is 100 ppm slow, so at the stated rates these two differ by 480 samples more.
+test "two skipped matches at an end agree or differ at the fitted rate" {
+  (extra, expected): (Int, Concern?) =
+    each((240, :unsure_end), (-240, :unsure_end), (241, none), (-241, none))
+  played = List.filled_by(6, i => Match { host: i * 4_800_480, guest: i * 4_410_000 })
+  matches = played + [
+    Match { host: 1000, guest: 28_000_000 },
+    Match { host: 1000 + 4_800_480 + extra, guest: 28_000_000 + 4_410_000 },
+  ]
+  plan =
+    for_guest(Guest { name: "ann", sample_rate: 44_100, samples: 33_000_000, matches }, host, 240)
+  expect plan.matches[6..].all(each => each.status == :skipped) and plan.concern == expected
+}
+
 test "a good match at the host's first sample is no concern, even if it's just skipped" {
   later = [1_000_000, 2_000_000, 3_000_000].map(at => Match { host: at, guest: at + 5000 })
   plan = planned([Match { host: 0, guest: 4980 }] + later)

@@ -42,6 +42,7 @@ pub fn concern(
   counted = in_recorded_order(in_step + missed)
   proof order_is_ignored(counted, unordered, rate, tolerance)
   if has_lasting_error(counted, rate, tolerance) { return :lasting_error }
+  if has_unsure_end(counted, rate, tolerance) { return :unsure_end }
   if segments.any(each => is_long_jump(each, nominal)) { return :long_jump }
   if not (-max_drift_ppm <= drift_ppm <= max_drift_ppm) { return :odd_drift }
 
@@ -70,6 +71,7 @@ proof fn order_is_ignored(a: [MatchResult], b: [MatchResult], rate: Rate, tolera
   require every each in a { b.has(each) }
   require every each in b { a.has(each) }
   claim rules.has_lasting_error(a, rate, tolerance) == rules.has_lasting_error(b, rate, tolerance)
+  claim rules.has_unsure_end(a, rate, tolerance) == rules.has_unsure_end(b, rate, tolerance)
 }
 
 fn has_lasting_error(counted: [MatchResult], rate: Rate, tolerance: Size) -> Bool {
@@ -84,6 +86,18 @@ fn has_lasting_error(counted: [MatchResult], rate: Rate, tolerance: Size) -> Boo
   }
 
   false
+}
+
+// Two matches can't confirm a jump, but at an end there's nothing beyond them to show that they're
+// bad.
+fn has_unsure_end(counted: [MatchResult], rate: Rate, tolerance: Size) -> Bool {
+  proved require is_in_order(counted)
+  claim result == rules.has_unsure_end(counted, rate, tolerance)
+
+  if counted.size < 2 { return false }
+  last = counted.size - 1
+  are_missed_together(counted[0], counted[1], rate, tolerance)
+    or are_missed_together(counted[last - 1], counted[last], rate, tolerance)
 }
 
 // Noise can move a good match just past a cut, so one that's skipped there isn't missed. Its error

@@ -57,7 +57,31 @@ test "three neighbors that are off together are a concern, in any order" {
   together = results(steady + [90, 95, 100])
   expect concern_for(together[10..] + together[..10]) == :lasting_error
   expect concern_for(results([90, 95, 100] + steady)) == :lasting_error
-  expect concern_for(results(steady + [89, 95, 100])) is none
+  expect concern_for(results(steady + [89, 95, 100])) == :unsure_end
+  expect concern_for(results(steady + [89, 95, 100, 0])) is none
   expect concern_for(results(steady + [90, 95, 101])) is none
   expect concern_for(results(steady + [90, 90, 0, 90])) is none
+}
+
+test "two that are off together are a concern at either end, but not in the middle" {
+  steady = List.filled(6, 0)
+  expect concern_for(results([90, each(85, 95)] + steady)) == :unsure_end
+  expect concern_for(results(steady + [90, each(85, 95)])) == :unsure_end
+  expect concern_for(results([90, each(84, 96)] + steady)) is none
+  expect concern_for(results(steady + [90, each(84, 96)])) is none
+  expect concern_for(results([0, 90, 90] + steady + [90, 90, 0] + steady)) is none
+}
+
+test "one missed match at an end is no concern, even if it's repeated" {
+  matches = results([90] + List.filled(10, 0) + [90])
+  expect concern_for(matches + [matches[0], matches[11]]) is none
+}
+
+test "a match that isn't counted doesn't hide an unsure end" {
+  steady = results(List.filled(6, 0))
+  expect concern_for(results(List.filled(6, 0) + [90, 90]) + [skipped(2005, 5)]) == :unsure_end
+
+  // The first of these is off, and needs the same shift as the last, which is skipped.
+  off = MatchResult { host: 500, guest: 1500, error_samples: 1000, status: :off }
+  expect concern_for(steady + [off, skipped(2005, 5), skipped(2500, 500)]) == :unsure_end
 }
