@@ -53,7 +53,13 @@ A guest has one `concern` at most, which is the first of these that applies. Eac
 A match is missed if it's `off` or `skipped`. Matches are taken in the order of the guest's recording, and a repeat counts once. One that's skipped within the tolerance of the cut, in both recordings, isn't counted at all.
 
 ## Limits
-Noise near the tolerance, or a clock that wanders by about as much, can cause false jumps. With twenty matches or fewer, such noise gives one in a few plans out of a hundred, and such a clock often does. The remedy is a wider `--tolerance`.
+These can all give a wrong plan that exits with 0:
+
+- A false jump of a second or less, such as from a few bad matches that agree.
+- A dropout that passes for drift within 200 ppm, as one between tight clusters of matches can.
+- A dropout beyond which there's only a single match, toward either end. That looks like one bad match, so that end stays out of step.
+
+Noise near the tolerance, or a clock that wanders by about as much, can cause false jumps. With twenty matches or fewer, such noise gives one in a few plans out of a hundred, and such a clock often does. The remedy for both is a wider `--tolerance`.
 
 ## What's proved
 Python proposes a rate and jumps, and Stet lays out the samples and decides which jumps stand. Whatever Python proposes, these hold of every plan that's printed. [src/rules.stet](src/rules.stet) states them in the plan's own fields.
@@ -88,7 +94,7 @@ As the program runs, it checks that Python's numbers are in range. Outside the l
 
 ## What's only tested
 - Finding the right drift and jumps, and where a jump goes between two matches.
-- That one bad match, a short burst of them or noise doesn't cause a jump. The proof only says that three matches need it. Noise near the tolerance, or a clock that changes speed, still can cause one, with no concern.
+- That one bad match, a short burst of them or noise doesn't cause a jump. The proof only says that three matches need it. Noise near the tolerance, or a clock that changes speed, still can cause one (see [Limits](#limits)).
 - That `drift_ppm` is the drift of the rate that was used.
 - Reading the input and the options, the JSON's field names, the warning for each concern, the error messages, and exit codes 2 and 3.
 
