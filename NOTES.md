@@ -10,7 +10,9 @@ None.
 4. No silence or cut is put in the middle of my track unless three later matches confirm that same jump. One bad match never causes one.
 5. I'm told the error at every match, and it's the error that the listed segments really leave.
 6. No plan that inserts or cuts over a second at once in the middle of my track, or that has over 200 ppm of drift, exits with 0.
-7. I get a concern just when one of the five applies, and it's the first that does.
+7. I get a concern just when one of the six applies, and it's the first that does.
+8. If I give `quiet`, a plan that exits with 0 cuts none of my speech in the middle of the track, and interrupts it only on a splice.
+9. The lists `quiet` and `splices` never add or remove a jump, move one out of its window, or put out of step a match that's in step without them.
 
 ## Other rules
 - The spec's "several" matches are three, at different places in the guest's recording.
@@ -28,3 +30,7 @@ None.
 - A match in skipped audio has its error measured from the cut.
 - Of two matches at the same place in the guest's recording, the one that's earlier in the host's comes first.
 - Two matches that are off need the same shift if their errors are within the tolerance of each other. If either is skipped, their offsets at the fitted rate are compared instead.
+- A `quiet` or `splices` that's `null` counts as left out.
+- Whether a cut fits in a quiet span goes by the length that it would have there, after rounding.
+- A jump that rounding keeps from its best place stays halfway, and doesn't try the next best. As few jumps as possible are left that way. If either of two could move, the earlier one does.
+- A jump also stays halfway if rounding would leave nothing of it, or of the stretch before it.
