@@ -1,5 +1,6 @@
 // What the upload pipeline supplies: the host's recording, and each guest's with its matches.
 import json { Json }
+import ./segment { Span }
 
 // Samples per second. A u32 is what a WAV header holds.
 pub type SampleRate = u32 where it >= 1
@@ -8,7 +9,22 @@ pub type SampleRate = u32 where it >= 1
 pub data Match { host: Size, guest: Size }
 
 pub data Host { sample_rate: SampleRate, samples: Size }
-pub data Guest { name: Text, sample_rate: SampleRate, samples: Size, matches: List<Match> }
+
+pub type QuietSpan = Span where it.start < it.end, "must not be empty"
+
+pub data Guest {
+  name: Text,
+  sample_rate: SampleRate,
+  samples: Size,
+  matches: List<Match>,
+
+  // The rest of the recording is speech. So an empty list says more than no list does.
+  quiet: List<QuietSpan>? = none,
+
+  // Each is the first sample after a place where the recorder may have lost audio.
+  splices: List<Size> = [],
+}
+
 pub data Episode { host: Host, guests: List<Guest> }
 
 pub Episode is Json
@@ -40,6 +56,7 @@ pub fn read(input: [u8]) -> Episode {
     if names.has(guest.name) { fail invalid("{path}.name", "another guest has this name") }
     names.add(guest.name)
     check_matches(guest, episode.host, "{path}.matches")
+    check_lists(guest, path)
   }
 
   episode
@@ -48,6 +65,7 @@ pub fn read(input: [u8]) -> Episode {
 spec fn is_valid(episode: Episode) -> Bool {
   every later, guest in episode.guests {
     has_valid_matches(guest, episode.host)
+      and has_valid_lists(guest)
       and every earlier in 0..later { episode.guests[earlier].name != guest.name }
   }
 }
@@ -69,6 +87,23 @@ fn check_matches(guest: Guest, host: Host, path: Str) {
     if pair.guest >= guest.samples {
       fail invalid("{path}[{index}].guest", "is past the end of the guest's recording")
     }
+  }
+}
+
+spec fn has_valid_lists(guest: Guest) -> Bool {
+  guest.splices.all(splice => splice < guest.samples)
+    and if guest.quiet is some(spans) { spans.all(span => span.end <= guest.samples) }
+}
+
+fn check_lists(guest: Guest, path: Str) {
+  claim succeeds == has_valid_lists(guest)
+
+  if guest.quiet is some(spans) and spans.find_where(span => span.end > guest.samples) is some(at) {
+    fail invalid("{path}.quiet[{at}].end", "is past the end of the guest's recording")
+  }
+
+  if guest.splices.find_where(splice => splice >= guest.samples) is some(at) {
+    fail invalid("{path}.splices[{at}]", "is past the end of the guest's recording")
   }
 }
 

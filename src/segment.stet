@@ -14,7 +14,7 @@ pub table Reason | action: Action {
 }
 
 // The samples from `start` up to, but not including, `end`.
-pub data Span { start: Size, end: Size } where start <= end
+pub data Span { start: Size, end: Size } where start <= end, "must not end before it starts"
 
 pub fn Span.size(self) -> Size { @end - @start }
 
