@@ -1,10 +1,33 @@
 // Decides whether the matches confirm a jump. Python only proposes jumps, and this has the last
 // word.
 import ./episode { Match }
-import ./segment { Segment, Stretch }
+import ./segment { Segment, Span, Stretch }
 
 // `tolerance` is how far off a good match may be, in the host's samples.
-pub data Evidence { matches: List<Match>, tolerance: Size }
+pub type Evidence { pub readonly matches: List<Match>, pub readonly tolerance: Size }
+  claim every later in 0..@matches.size {
+    every earlier in 0..later { @matches[earlier].guest <= @matches[later].guest }
+  }
+
+pub fn Evidence.new(matches: [Match], tolerance: Size) -> Evidence {
+  claim are_same(result.matches, matches) and result.tolerance == tolerance
+
+  Evidence { matches: matches.sorted_by(pair => pair.guest), tolerance }
+}
+
+pub spec fn are_same(a: [Match], b: [Match]) -> Bool {
+  a.all(pair => b.has(pair)) and b.all(pair => a.has(pair))
+}
+
+// The matches in this span of the guest's recording.
+pub fn Evidence.matches_in(self, span: Span) -> [Match] {
+  claim every pair in result { @matches.has(pair) and span.has(pair.guest) }
+  claim every pair in @matches { not span.has(pair.guest) or result.has(pair) }
+
+  first = @matches.partition_point(pair => pair.guest < span.start)
+  end = @matches.partition_point(pair => pair.guest < span.end)
+  @matches[first..end]
+}
 
 // Three matches, at different places in the stretch that follows the gap, each need that gap.
 pub spec fn is_confirmed(gap: Segment, next: Segment, evidence: Evidence) -> Bool {
@@ -37,9 +60,10 @@ pub fn Evidence.confirms(self, gap: Segment, next: Stretch) -> Bool {
   require gap.guest.start <= next.guest.start
   claim result == is_confirmed(gap, next, self)
 
+  candidates = @matches_in(next.guest)
   var witnesses = List<Match>()
-  for at, pair in @matches {
-    invariant witnesses == @matches[..at].filter(each => needs_gap(each, gap, next, @tolerance))
+  for at, pair in candidates {
+    invariant witnesses == candidates[..at].filter(each => needs_gap(each, gap, next, @tolerance))
 
     if is_witness(pair, gap, next, @tolerance) { witnesses.push(pair) }
   }

@@ -1,5 +1,4 @@
 import ./helpers { stretch }
-import ./segment { Span }
 
 // Whether matches, given as (guest, host), confirm a dropout of `length` samples at sample 100.
 fn confirms_dropout(length: Size, pairs: [(Size, Size)]) -> Bool {
@@ -10,10 +9,7 @@ fn confirms_dropout(length: Size, pairs: [(Size, Size)]) -> Bool {
   }
 
   matches = pairs.map(((guest, host)) => Match { guest, host })
-  Evidence { matches, tolerance: 5 }.confirms(
-    gap,
-    stretch((100, 500), (100 + length, 500 + length)),
-  )
+  Evidence(matches, 5).confirms(gap, stretch((100, 500), (100 + length, 500 + length)))
 }
 
 test "three later matches confirm a dropout, in any order, and two don't" {
@@ -37,4 +33,10 @@ test "a match before the dropout, or after the next stretch, doesn't count" {
 test "matches that are in step without the silence don't confirm it" {
   expect not confirms_dropout(5, [(200, 205), (300, 305), (400, 405)])
   expect confirms_dropout(6, [(200, 206), (300, 306), (400, 406)])
+}
+
+test "the matches in a span are those from its start up to its end" {
+  matches = [30, 10, 20, 9, 10].map(guest => Match { guest, host: 0 })
+  found = Evidence(matches, 5).matches_in(Span { start: 10, end: 30 }).map(pair => pair.guest)
+  expect found == [10, 10, 20]
 }

@@ -5,13 +5,7 @@ import ./helpers { outline }
 // Lays out a recording of 1,000 samples on a track of 2,000.
 fn laid_out(rate: (Int, Int), offset: Int) -> Text {
   fit = Fit { rate: Rate { host: rate.0, guest: rate.1 }, offset, jumps: [] }
-  outline(
-    lay_out(
-      fit,
-      Cursor { guest: 1000, output: 2000 },
-      Evidence { matches: [], tolerance: 5 },
-    ).segments
-  )
+  outline(lay_out(fit, Cursor { guest: 1000, output: 2000 }, Evidence([], 5)).segments)
 }
 
 expect laid_out((2, 1), 0) == "drift 1000>2000"
@@ -24,9 +18,7 @@ fn with_jumps(jumps: [(Size, Int)], pairs: [(Size, Int)]) -> Text {
   proposed = jumps.map(((at, offset)) => Jump { at, offset })
   fit = Fit { rate: Rate { host: 1, guest: 1 }, offset: 0, jumps: proposed }
   matches = pairs.map(((guest, offset)) => Match { guest, host: guest + offset })
-  outline(
-    lay_out(fit, Cursor { guest: 1000, output: 1100 }, Evidence { matches, tolerance: 5 }).segments
-  )
+  outline(lay_out(fit, Cursor { guest: 1000, output: 1100 }, Evidence(matches, 5)).segments)
 }
 
 test "a confirmed jump becomes a silence or a skip" {
@@ -47,7 +39,8 @@ test "a jump past the end of the recording changes nothing" {
   expect with_jumps([(each(1000, 1050), 40)], []) == "drift 1000>1000, early_end 0>100"
 }
 
-test "any fit can be laid out" (fit: Fit, end: Cursor, evidence: Evidence) {
+test "any fit can be laid out" (fit: Fit, end: Cursor, matches: List<Match>, tolerance: Size) {
+  evidence = Evidence(matches, tolerance)
   _ = lay_out(fit, end, evidence)
   inside = fit.jumps.map(jump => Jump { ..jump, at: jump.at % (end.guest + 1) })
   _ = lay_out(Fit { ..fit, jumps: inside.sorted_by(jump => jump.at) }, end, evidence)

@@ -74,7 +74,7 @@ fn for_guest(guest: Guest, host: Host, tolerance: Positive) -> GuestPlan {
       layout.lay_out(
         answer,
         Cursor { guest: guest.samples, output: host.samples },
-        Evidence { matches: guest.matches, tolerance },
+        Evidence(guest.matches, tolerance),
       )
     )
   }
@@ -82,7 +82,7 @@ fn for_guest(guest: Guest, host: Host, tolerance: Positive) -> GuestPlan {
   nominal = Rate { host: host.sample_rate, guest: guest.sample_rate }
   fit = Fitter.fit(guest.matches, nominal, tolerance)
   end = Cursor { guest: guest.samples, output: host.samples }
-  track = layout.lay_out(fit, end, Evidence { matches: guest.matches, tolerance })
+  track = layout.lay_out(fit, end, Evidence(guest.matches, tolerance))
   matches = guest.matches.map(pair => match_result(track, pair, tolerance))
   segments = corrections(track)
   prove every reported in matches {

@@ -4,7 +4,7 @@ import ./helpers { outline, stretch }
 // A track of 1,000 samples. The matches are given as (guest, host).
 fn draft(recorded: Size = 1000, pairs: [(Size, Size)] = []) -> Draft {
   matches = pairs.map(((guest, host)) => Match { guest, host })
-  Draft.new(Cursor { guest: recorded, output: 1000 }, Evidence { matches, tolerance: 5 })
+  Draft.new(Cursor { guest: recorded, output: 1000 }, Evidence(matches, 5))
 }
 
 test "a guest who starts late and stops early gets silence at both ends" {
