@@ -29,6 +29,11 @@ pub fn Evidence.matches_in(self, span: Span) -> [Match] {
   @matches[first..end]
 }
 
+// The matches that the stretch puts within the tolerance.
+pub fn Evidence.in_step_with(self, stretch: Stretch) -> List<Match> {
+  @matches_in(stretch.guest).filter(pair => stretch.error_at(pair).abs() <= @tolerance)
+}
+
 // Three matches, at different places in the stretch that follows the gap, each need that gap.
 pub spec fn is_confirmed(gap: Segment, next: Segment, evidence: Evidence) -> Bool {
   has_three_places(evidence.matches.filter(pair => needs_gap(pair, gap, next, evidence.tolerance)))

@@ -6,8 +6,9 @@ import ./fitter { Fitter, Positive, Rate }
 import ./layout
 import ./review { Concern, MatchResult, Status }
 import ./rules
-import ./segment { Action, Reason, Segment, Stretch }
+import ./segment { Action, Reason, Segment, Span, Stretch }
 import ./track { Cursor, Track }
+import ./window
 
 pub data Plan {
   sample_rate: u32,
@@ -31,6 +32,7 @@ pub data Correction {
   guest_samples: Size,
   output_start: Size,
   output_samples: Size,
+  window: Span? = none,  // Only a jump has one.
 }
 
 pub Plan is Json
@@ -127,7 +129,10 @@ fn drift_ppm(fitted: Rate, nominal: Rate) -> F64 {
 }
 
 fn corrections(track: Track) -> List<Correction> {
-  claim result == track.segments.map(segment => correction(segment))
+  claim result.size == track.segments.size and every i, segment in track.segments {
+    Correction { ..result[i], window: none } == correction(segment)
+  }
+
   claim rules.has_confirmed_gaps(
     result, track.evidence.matches, track.end.output, track.evidence.tolerance,
   )
@@ -147,7 +152,11 @@ fn corrections(track: Track) -> List<Correction> {
     stays_confirmed(track.segments[i - 1], track.segments[i], track.evidence)
   }
 
-  track.segments.map(segment => correction(segment))
+  windows = window.windows(track)
+  List.filled_by(windows.size, i => Correction {
+    ..correction(track.segments[i]),
+    window: windows[i],
+  })
 }
 
 proof fn stays_confirmed(gap: Segment, next: Stretch, evidence: Evidence) {

@@ -66,6 +66,7 @@ test "a dropout's silence is as long as the audio that was lost" {
       guest_samples: 0,
       output_start: 3_505_350,
       output_samples: 4800,
+      window: Span { start: 3_000_001, end: 4_000_000 },
     },
   ]
   expect errors(plan) == [0, 0, 0, 0, 0, 0]
@@ -91,6 +92,7 @@ test "a host gap of any length is skipped, and spares the matches on both sides"
       guest_samples: cut,
       output_start: 3_500_000,
       output_samples: 0,
+      window: Span { start: 3_000_001, end: 4_000_000 + cut },
     },
   ]
   expect plan.matches.all(each => each.status == :in_step and each.error_samples == 0)

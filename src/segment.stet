@@ -30,6 +30,9 @@ pub data Segment { reason: Reason, guest: Span, output: Span }
 // A segment that plays recorded audio.
 pub type Stretch = Segment where it.reason == :drift
 
+// Whether this is a silence or a skip in the middle of the track.
+pub fn Segment.is_jump(self) -> Bool { @reason is :dropout | :host_gap }
+
 // How long `samples` of the recording last once they're resampled as this segment is.
 pub fn Segment.resampled(self, samples: Size) -> i128 {
   require not @guest.is_empty()
