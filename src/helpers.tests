@@ -1,4 +1,4 @@
-import ./episode { Match }
+import ./episode { Match, QuietSpan }
 import ./segment { Segment, Span, Stretch }
 
 pub fn stretch(guest: (Size, Size), output: (Size, Size)) -> Stretch {
@@ -7,6 +7,10 @@ pub fn stretch(guest: (Size, Size), output: (Size, Size)) -> Stretch {
     guest: Span { start: guest.0, end: guest.1 },
     output: Span { start: output.0, end: output.1 },
   }
+}
+
+pub fn quiet_spans(pairs: [(Size, Size)]) -> List<QuietSpan> {
+  pairs.map(((start, end)) => Span { start, end })
 }
 
 // Writes each segment as its reason, the recorded samples that it takes and the samples that it

@@ -1,7 +1,7 @@
 // These tests run the real main, and the real Python, on a simulated machine.
 import server/scenarios { CommandResult, run_command, start_command }
 import ./episode { Episode, Guest, Host, Match }
-import ./helpers { drifting }
+import ./helpers { drifting, quiet_spans }
 
 fn guest_named(name: Str, matches: [Match]) -> Guest {
   Guest { name, sample_rate: 48_000, samples: 13_000_000, matches }
@@ -344,6 +344,63 @@ test "an unsure end comes before a long jump, and that before an odd drift" with
         segments: "drift 28800000>28794238, early_end 0>5762",
         errors: zeros(3),
       },
+    ]
+  })
+}
+
+// Each guest's jumps, as the reason, the samples that it takes, the window and how it's placed.
+fn jumps(output: CommandResult) -> List<Text> {
+  json.decode<plan.Plan>(output.stdout).guests.map(
+    guest => guest.segments
+      .filter_map(each => {
+        window = try each.window
+        "{each.reason.name} {each.guest_start}..{each.guest_start + each.guest_samples} "
+          + "in {window.start}..{window.end} {(try each.placed).name}"
+      })
+      .join(", ")
+  )
+}
+
+test "a jump's two fields come last, and no other segment has them" with scenarios {
+  with_tool(() => {
+    output = run_episode([with_jump("ann", dropout: 48_000)])
+    expect output.exit_code == 0
+    expect output.stdout.words()
+      .list()
+      .join("")
+      .contains(
+        `"output_samples":8400000},{"action":"silence","reason":"dropout",`
+          + `"guest_start":7717500,"guest_samples":0,"output_start":8400000,"output_samples":48000,`
+          + `"window":{"start":6615001,"end":8820000},"placed":"halfway"},`
+      )
+
+    expect output.stdout.count("window") == 1 and output.stdout.count("placed") == 1
+  })
+}
+
+test "a jump in speech is a concern only with a quiet list, and comes after the others"
+    with scenarios {
+  with_tool(() => {
+    pairs = spaced(zeros(3) + List.filled(3, 9600), (2_000_000, 2_001_000))
+    output = run_episode([
+      Guest { ..with_jump("ann", host_gap: 441), quiet: [] },
+      Guest { ..with_jump("bob", host_gap: 441), quiet: quiet_spans([(7_717_500, 7_717_941)]) },
+      Guest { ..with_jump("cat", dropout: 4800), splices: [5] },
+      Guest { ..with_jump("dan", dropout: 4800), quiet: [], splices: [7_717_500] },
+      Guest { ..ten_minutes("eve", pairs), quiet: [] },
+    ])
+
+    expect output.exit_code == 1
+    expect output.stderr.lines()[0]
+      == "driftplan: check the plan for \"ann\": "
+        + "listen to the jumps that are placed halfway, since they fall in speech"
+    expect summaries(output).map(each => each.concern) == ["in_speech", "", "", "", "odd_drift"]
+    expect jumps(output) == [
+      "host_gap 7717500..7717941 in 6615001..8820441 halfway",
+      "host_gap 7717500..7717941 in 6615001..8820441 quiet",
+      "dropout 7717500..7717500 in 6615001..8820000 halfway",
+      "dropout 7717500..7717500 in 6615001..8820000 splice",
+      "dropout 7003500..7003500 in 6003001..8004000 halfway",
     ]
   })
 }

@@ -3,6 +3,7 @@ import json { Json }
 import ./episode { Episode, Guest, Host, Match }
 import ./evidence { Evidence, is_confirmed }
 import ./fitter { Fitter, Positive, Rate }
+import ./hints { Hints, Placed }
 import ./layout
 import ./review { Concern, MatchResult, Status }
 import ./rules
@@ -32,7 +33,10 @@ pub data Correction {
   guest_samples: Size,
   output_start: Size,
   output_samples: Size,
-  window: Span? = none,  // Only a jump has one.
+
+  // Only a jump has these.
+  window: Span? = none,
+  placed: Placed? = none,
 }
 
 pub Plan is Json
@@ -77,7 +81,8 @@ fn for_guest(guest: Guest, host: Host, tolerance: Positive) -> GuestPlan {
         answer,
         Cursor { guest: guest.samples, output: host.samples },
         Evidence(guest.matches, tolerance),
-      )
+      ),
+      hints_of(guest),
     )
   }
 
@@ -86,20 +91,23 @@ fn for_guest(guest: Guest, host: Host, tolerance: Positive) -> GuestPlan {
   end = Cursor { guest: guest.samples, output: host.samples }
   track = layout.lay_out(fit, end, Evidence(guest.matches, tolerance))
   matches = guest.matches.map(pair => match_result(track, pair, tolerance))
-  segments = corrections(track)
+  segments = corrections(track, hints_of(guest))
   prove every reported in matches {
     any each in segments { rules.leaves_result(each, reported, tolerance) }
   }
 
   drift = drift_ppm(fit.rate, nominal)
+  knows_speech = guest.quiet is not none
   GuestPlan {
     name: guest.name,
     drift_ppm: drift,
-    concern: review.concern(matches, segments, fit.rate, nominal, drift, tolerance),
+    concern: review.concern(matches, segments, fit.rate, nominal, drift, tolerance, knows_speech),
     segments,
     matches,
   }
 }
+
+fn hints_of(guest: Guest) -> Hints { Hints(guest.quiet else [], guest.splices) }
 
 fn match_result(track: Track, pair: Match, tolerance: Positive) -> MatchResult {
   claim result.host == pair.host and result.guest == pair.guest
@@ -128,9 +136,9 @@ fn drift_ppm(fitted: Rate, nominal: Rate) -> F64 {
   if ppm == 0.0 { 0.0 } else { ppm }  // Never write -0.
 }
 
-fn corrections(track: Track) -> List<Correction> {
+fn corrections(track: Track, hints: Hints) -> List<Correction> {
   claim result.size == track.segments.size and every i, segment in track.segments {
-    Correction { ..result[i], window: none } == correction(segment)
+    Correction { ..result[i], window: none, placed: none } == correction(segment)
   }
 
   claim rules.has_confirmed_gaps(
@@ -153,9 +161,10 @@ fn corrections(track: Track) -> List<Correction> {
   }
 
   windows = window.windows(track)
-  List.filled_by(windows.size, i => Correction {
-    ..correction(track.segments[i]),
-    window: windows[i],
+  List.filled_by(windows.size, i => {
+    segment = track.segments[i]
+    placed: Placed? = if segment.is_jump() { hints.placed(segment) } else { none }
+    Correction { ..correction(segment), window: windows[i], placed }
   })
 }
 

@@ -67,6 +67,7 @@ test "a dropout's silence is as long as the audio that was lost" {
       output_start: 3_505_350,
       output_samples: 4800,
       window: Span { start: 3_000_001, end: 4_000_000 },
+      placed: :halfway,
     },
   ]
   expect errors(plan) == [0, 0, 0, 0, 0, 0]
@@ -93,6 +94,7 @@ test "a host gap of any length is skipped, and spares the matches on both sides"
       output_start: 3_500_000,
       output_samples: 0,
       window: Span { start: 3_000_001, end: 4_000_000 + cut },
+      placed: :halfway,
     },
   ]
   expect plan.matches.all(each => each.status == :in_step and each.error_samples == 0)

@@ -16,13 +16,15 @@ pub table Concern | message: Str {
   unsure_end      | "listen to the ends, since the first or last two matches are off together"
   long_jump       | "listen where it inserts or cuts over a second in the middle of the track"
   odd_drift       | "the drift is over 200 ppm, so look for lost audio or a wrong sample rate"
+  in_speech       | "listen to the jumps that are placed halfway, since they fall in speech"
 }
 
 // A real clock seldom drifts more, but a dropout between clusters of matches can look as if it did.
 const max_drift_ppm = 200.0
 
 // Scattered bad matches are normal. Many of them, or several that agree, suggest a wrong plan.
-// `rate` is the fitted one, and `nominal` has the two sample rates.
+// `rate` is the fitted one, and `nominal` has the two sample rates. `knows_speech` is whether the
+// guest has a `quiet` list.
 pub fn concern(
   results: [MatchResult],
   segments: [Correction],
@@ -30,9 +32,11 @@ pub fn concern(
   nominal: Rate,
   drift_ppm: F64,
   tolerance: Size,
+  knows_speech: Bool,
 ) -> Concern? {
   proved require rules.has_equal_repeats(results)
-  claim result == rules.due_concern(results, segments, rate, nominal, drift_ppm, tolerance)
+  claim result
+    == rules.due_concern(results, segments, rate, nominal, drift_ppm, tolerance, knows_speech)
 
   in_step = results.filter(each => each.status == :in_step)
   missed = results.filter(each => is_missed(each, segments, tolerance))
@@ -45,6 +49,7 @@ pub fn concern(
   if has_unsure_end(counted, rate, tolerance) { return :unsure_end }
   if segments.any(each => is_long_jump(each, nominal)) { return :long_jump }
   if not (-max_drift_ppm <= drift_ppm <= max_drift_ppm) { return :odd_drift }
+  if knows_speech and segments.any(each => each.placed == :halfway) { return :in_speech }
 
   none
 }

@@ -17,7 +17,7 @@ fn concern_for(matches: [MatchResult]) -> Concern? {
   }
 
   rate = Rate { host: 8000, guest: 8000 }
-  concern(matches, [played], rate, rate, 0.0, 5)
+  concern(matches, [played], rate, rate, 0.0, 5, knows_speech: false)
 }
 
 test "up to a quarter of the matches may be off, and a repeat counts once" {

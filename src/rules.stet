@@ -42,8 +42,10 @@ pub spec fn has_due_concern_at(
   tolerance: Int,
 ) -> Bool {
   nominal = Rate { host: host.sample_rate, guest: guest.sample_rate }
-  plan.concern
-    == due_concern(plan.matches, plan.segments, fitted, nominal, plan.drift_ppm, tolerance)
+  knows_speech = guest.quiet is not none
+  plan.concern == due_concern(
+    plan.matches, plan.segments, fitted, nominal, plan.drift_ppm, tolerance, knows_speech,
+  )
 }
 
 // Each segment starts where the one before it ends, in both the recording and the track. Together
@@ -154,7 +156,7 @@ pub spec fn leaves_result(each: Correction, reported: MatchResult, tolerance: In
 }
 
 // The first concern that applies. `fitted` is the rate that the audio is played at, and `nominal`
-// has the two sample rates.
+// has the two sample rates. `knows_speech` is whether the guest has a `quiet` list.
 pub spec fn due_concern(
   matches: [MatchResult],
   segments: [Correction],
@@ -162,6 +164,7 @@ pub spec fn due_concern(
   nominal: Rate,
   drift_ppm: F64,
   tolerance: Int,
+  knows_speech: Bool,
 ) -> Concern? {
   opaque
   in_step = matches.filter(each => each.status == :in_step)
@@ -177,6 +180,8 @@ pub spec fn due_concern(
     :long_jump
   } else if not (-200.0 <= drift_ppm <= 200.0) {
     :odd_drift
+  } else if knows_speech and segments.any(each => each.placed == :halfway) {
+    :in_speech
   } else {
     none
   }

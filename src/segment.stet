@@ -22,6 +22,8 @@ pub fn Span.is_empty(self) -> Bool { @start == @end }
 
 pub fn Span.has(self, sample: Size) -> Bool { @start <= sample < @end }
 
+pub fn Span.is_inside(self, outer: Span) -> Bool { outer.start <= @start and @end <= outer.end }
+
 // Turns a span of the guest's recording into a span of the corrected track.
 pub data Segment { reason: Reason, guest: Span, output: Span }
   where guest.is_empty() == (reason.action == :silence)
