@@ -5,13 +5,17 @@ import ./line { Line, is_under_a_sample, plays }
 import ./segment { Segment, Span }
 import ./track { Cursor, Draft, Track, is_confirmed_jump }
 
+// If `track.segments[i]` is a stretch, then `lines[i]` is the line that it follows.
+pub data Layout { track: Track, lines: List<Line> }
+
 // `end` has the length of the guest's recording, and the planned length of the track.
-pub fn lay_out(fit: Fit, end: Cursor, evidence: Evidence) -> Track {
-  claim result.end == end and result.evidence == evidence
+pub fn lay_out(fit: Fit, end: Cursor, evidence: Evidence) -> Layout {
+  claim result.track.end == end and result.track.evidence == evidence
   claim never panics
 
   // Every stretch is where one of the fit's lines puts it, so resampling can't hide a cut.
-  claim every segment in result.segments { segment.reason != :drift or is_proposed(segment, fit) }
+  claim follows_lines(result.track.segments, result.lines)
+  claim every line in result.lines { is_proposed(line, fit) }
 
   // Before the first jump, all the audio that has a place in the track is played.
   claim every audio: Span {
@@ -21,12 +25,12 @@ pub fn lay_out(fit: Fit, end: Cursor, evidence: Evidence) -> Track {
       jump_or_end(fit, 0, end),
       end,
     ) {
-      result.segments.any(segment => plays(segment, audio))
+      result.track.segments.any(segment => plays(segment, audio))
     }
   }
 
   // Once the audio has begun, it doesn't stop until the recording runs out or the track is full.
-  claim every segment in result.segments {
+  claim every segment in result.track.segments {
     if segment.reason == :early_end and segment.output.start > 0 {
       is_under_a_sample(end.guest - segment.guest.start, segment.output.size(), fit.rate)
     }
@@ -34,19 +38,18 @@ pub fn lay_out(fit: Fit, end: Cursor, evidence: Evidence) -> Track {
 
   // A proposed jump is never refused if the matches confirm it.
   claim if are_in_order(fit.jumps) {
-    every index in 0..fit.jumps.size { takes_jump(result.segments, fit, index, end, evidence) }
+    every index in 0..fit.jumps.size {
+      takes_jump(result.track.segments, fit, index, end, evidence)
+    }
   }
 
   var draft = Draft.new(end, evidence)
   var line = Line { rate: fit.rate, offset: fit.offset }
   _ = follow(edit draft, line, until: jump_or_end(fit, 0, end))
+  var lines = List.filled(draft.segments.size, line)
   for index, jump in fit.jumps {
-    invariant line.rate == fit.rate
-      and (line.offset == fit.offset or fit.jumps.any(each => each.offset == line.offset))
-    invariant every segment in draft.segments {
-      segment.reason != :drift or is_proposed(segment, fit)
-    }
-
+    invariant is_proposed(line, fit) and lines.all(each => is_proposed(each, fit))
+    invariant lines.size == draft.segments.size and follows_lines(draft.segments, lines)
     invariant has_reached(draft, line, jump_or_end(fit, index, end))
     invariant if are_in_order(fit.jumps) {
       draft.at.guest <= jump_or_end(fit, index, end)
@@ -61,14 +64,22 @@ pub fn lay_out(fit: Fit, end: Cursor, evidence: Evidence) -> Track {
       // The jump is refused, so the audio plays straight on, and the matches show what that leaves.
       _ = follow(edit draft, line, until)
     }
+
+    lines.grow_to(draft.segments.size, line)
   }
 
-  draft.finish()
+  Layout { track: draft.finish(), lines }
 }
 
-spec fn is_proposed(stretch: Segment, fit: Fit) -> Bool {
-  Line { rate: fit.rate, offset: fit.offset }.carries(stretch)
-    or fit.jumps.any(jump => Line { rate: fit.rate, offset: jump.offset }.carries(stretch))
+pub spec fn follows_lines(segments: [Segment], lines: [Line]) -> Bool {
+  every i, segment in segments {
+    if segment.reason == :drift { i < lines.size and lines[i].carries(segment) }
+  }
+}
+
+pub spec fn is_proposed(line: Line, fit: Fit) -> Bool {
+  line.rate == fit.rate
+    and (line.offset == fit.offset or fit.jumps.any(jump => jump.offset == line.offset))
 }
 
 spec fn are_in_order(jumps: [Jump]) -> Bool {

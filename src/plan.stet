@@ -81,7 +81,7 @@ fn for_guest(guest: Guest, host: Host, tolerance: Positive) -> GuestPlan {
         answer,
         Cursor { guest: guest.samples, output: host.samples },
         Evidence(guest.matches, tolerance),
-      ),
+      ).track,
       hints_of(guest),
     )
   }
@@ -89,7 +89,7 @@ fn for_guest(guest: Guest, host: Host, tolerance: Positive) -> GuestPlan {
   nominal = Rate { host: host.sample_rate, guest: guest.sample_rate }
   fit = Fitter.fit(guest.matches, nominal, tolerance)
   end = Cursor { guest: guest.samples, output: host.samples }
-  track = layout.lay_out(fit, end, Evidence(guest.matches, tolerance))
+  track = layout.lay_out(fit, end, Evidence(guest.matches, tolerance)).track
   matches = guest.matches.map(pair => match_result(track, pair, tolerance))
   segments = corrections(track, hints_of(guest))
   prove every reported in matches {
