@@ -1,9 +1,17 @@
-// A guest's corrected track. Only a Draft can make one, so the claims here cover every plan.
+// A guest's corrected track. Only this module can make one, so the claims here cover every plan.
 import ./evidence { Evidence, is_confirmed }
 import ./segment { Segment, Span, Stretch }
 
 // A place in both the guest's recording and the corrected track.
 pub data Cursor { guest: Size, output: Size }
+
+pub fn start_of(segment: Segment) -> Cursor {
+  Cursor { guest: segment.guest.start, output: segment.output.start }
+}
+
+pub fn end_of(segment: Segment) -> Cursor {
+  Cursor { guest: segment.guest.end, output: segment.output.end }
+}
 
 pub type Track {
   pub readonly end: Cursor,
@@ -184,6 +192,18 @@ pub fn Draft.finish(take self) -> Track {
   }
 
   Track { end, evidence, segments }
+}
+
+// The same track, with its jumps in other places.
+pub fn Track.with_segments(self, take segments: List<Segment>) -> Track {
+  Track { end: @end, evidence: @evidence, segments }
+}
+
+// Whether `next` starts where `before` ends, and the matches confirm `before` if it's a jump.
+pub fn can_follow(before: Segment?, next: Segment, evidence: Evidence) -> Bool {
+  previous = before else return start_of(next) == Cursor { guest: 0, output: 0 }
+  end_of(previous) == start_of(next)
+    and (not previous.is_jump() or (next.reason == :drift and evidence.confirms(previous, next)))
 }
 
 // The segment that takes this sample of the recording.
