@@ -25,6 +25,23 @@ fn merged(spans: [QuietSpan]) -> List<QuietSpan> {
   joined
 }
 
+// Where in its window the jump should start, if there's a better place than halfway.
+pub fn Hints.best_start(self, halfway: Segment, window: Span) -> Size? {
+  if halfway.reason != :dropout { return none }
+  nearest(@splices_in(window), halfway.guest.start)
+}
+
+// The earlier one wins a tie.
+fn nearest(starts: [Size], target: Size) -> Size? {
+  starts.min_by(start => ((start - target).abs(), start))
+}
+
+// A dropout takes no samples, so one at the window's end is still inside it.
+fn Hints.splices_in(self, window: Span) -> [Size] {
+  later = @splices[@splices.partition_point(splice => splice < window.start)..]
+  later[..later.partition_point(splice => splice <= window.end)]
+}
+
 // This goes by where the jump is, and not by how it got there.
 pub fn Hints.placed(self, jump: Segment) -> Placed {
   if jump.reason == :dropout and @is_splice(jump.guest.start) { return :splice }

@@ -2,7 +2,7 @@
 // boundary before it, so rounding errors never build up.
 import ./fitter { Offset, Rate }
 import ./segment { Segment, Span, Stretch }
-import ./track { Cursor, fits_between }
+import ./track { Cursor, fits_between, gap_before }
 
 pub data Line { rate: Rate, offset: Offset }
 
@@ -108,4 +108,10 @@ pub fn Line.next_stretch(self, from: Cursor, until: Size, end: Cursor) -> Stretc
     guest: Span { start: start.guest, end: stop.guest },
     output: Span { start: start.output, end: stop.output },
   }
+}
+
+// The silence or the skip that leads from this line to `next`, at the guest's sample `at`.
+pub fn Line.jump_to(self, next: Line, at: Size, end: Cursor) -> Segment? {
+  from = Cursor { guest: at, output: try Size.of(@output_at(at)) }
+  gap_before(try next.next_stretch(from, end.guest, end), from)
 }

@@ -404,3 +404,105 @@ test "a jump in speech is a concern only with a quiet list, and comes after the 
     ]
   })
 }
+
+// This guest started two seconds late, and has a match each minute. The host has the last four
+// later by `shift`, so halfway is at 12,960,000 for a dropout, and at 12,954,000 for a 12,000 cut.
+fn with_lists(
+  name: Str,
+  shift: Int,
+  quiet: List<(Size, Size)>? = none,
+  splices: List<Size> = [],
+  step: Size = 2_880_000,
+) -> Guest {
+  pairs = spaced(List.filled(4, 96_000) + List.filled(4, 96_000 + shift), (2_880_000, step))
+  Guest {
+    ..ten_minutes(name, pairs),
+    samples: 28_320_000,
+    quiet: quiet.map(spans => quiet_spans(spans)),
+    splices,
+  }
+}
+
+// The plan for such a guest at the host's rate, with the jump at `at`.
+fn jump_at(at: Size, shift: Int, concern: Str = "") -> Summary {
+  jump = if shift > 0 { "dropout 0>{shift}" } else { "host_gap {-shift}>0" }
+  rest = 28_320_000 - at + min(shift, 0)
+  Summary {
+    concern,
+    segments: "late_start 0>96000, drift {at}>{at}, {jump}, drift {rest}>{rest}, "
+      + "early_end 0>{384_000 - shift}",
+    errors: zeros(8),
+  }
+}
+
+test "a dropout goes on a splice and keeps its length, at any sample rate or drift" with scenarios {
+  with_tool(() => {
+    ann = with_lists(
+      "ann",
+      12_000,
+      [(11_900_000, 11_950_000)],
+      [20_000_000, 10_878_000, 3_000_000],
+      step: 2_646_000,
+    )
+
+    output = run_episode([
+      Guest { ..ann, sample_rate: 44_100, samples: 26_019_000 },
+      with_lists("bob", 12_000, splices: [14_001_400], step: 2_880_288),
+      with_lists("cat", 0, [], [12_000_000]),
+    ])
+
+    expect output.exit_code == 0 and output.stderr == ""
+    expect jumps(output) == [
+      "dropout 10878000..10878000 in 10584001..13230000 splice",
+      "dropout 14001400..14001400 in 11521153..14401440 splice",
+      "",
+    ]
+    expect summaries(output) == [
+      Summary {
+        segments: "late_start 0>96000, drift 10878000>11840000, dropout 0>12000, "
+          + "drift 15141000>16480000, early_end 0>372000",
+        errors: zeros(8),
+      },
+      Summary {
+        drift_ppm: 100.0,
+        segments: "late_start 0>96000, drift 14001400>14000000, dropout 0>12000, "
+          + "drift 14318600>14317168, early_end 0>374832",
+        errors: zeros(8),
+      },
+      Summary {
+        segments: "late_start 0>96000, drift 28320000>28320000, early_end 0>384000",
+        errors: zeros(8),
+      },
+    ]
+  })
+}
+
+test "a splice counts up to both ends of the window, and the nearest wins" with scenarios {
+  with_tool(() => {
+    output = run_episode([
+      with_lists("ann", 12_000, splices: [11_520_001]),
+      with_lists("bob", 12_000, splices: [14_400_000, 14_400_000]),
+      with_lists("cat", 12_000, splices: [11_520_000, 14_400_001]),
+      with_lists("dan", 12_000, splices: [13_960_000, 11_960_000, 11_600_000]),
+    ])
+
+    expect output.exit_code == 0 and output.stderr == ""
+    expect jumps(output) == [
+      "dropout 11520001..11520001 in 11520001..14400000 splice",
+      "dropout 14400000..14400000 in 11520001..14400000 splice",
+      "dropout 12960000..12960000 in 11520001..14400000 halfway",
+      "dropout 11960000..11960000 in 11520001..14400000 splice",
+    ]
+    expect summaries(output)
+      == [11_520_001, 14_400_000, 12_960_000, 11_960_000].map(at => jump_at(at, 12_000))
+  })
+}
+
+test "a bad entry in either list is refused by name" with scenarios {
+  with_tool(() => {
+    expect run_episode([with_lists("ann", 12_000, [(100, 200), (28_000_000, 28_320_001)])])
+      == refused(`"guests[0].quiet[1].end": is past the end of the guest's recording`)
+    expect run_episode([with_lists("ann", 12_000, splices: [12_000_000, 28_320_000])])
+      == refused(`"guests[0].splices[1]": is past the end of the guest's recording`)
+  })
+}

@@ -2,9 +2,10 @@
 import json { Json }
 import ./episode { Episode, Guest, Host, Match }
 import ./evidence { Evidence, is_confirmed }
-import ./fitter { Fitter, Positive, Rate }
+import ./fitter { Fit, Fitter, Positive, Rate }
 import ./hints { Hints, Placed }
 import ./layout
+import ./placement
 import ./review { Concern, MatchResult, Status }
 import ./rules
 import ./segment { Action, Reason, Segment, Span, Stretch }
@@ -74,28 +75,31 @@ fn for_guest(guest: Guest, host: Host, tolerance: Positive) -> GuestPlan {
       and asked_tolerance == tolerance
   }
 
-  // Its answer is laid out as it came, so the claims on `lay_out` hold of what's written.
+  // The plan is made from its answer as it came.
   claim any Fitter.fit(_, _, _) returned answer {
-    result.segments == corrections(
-      layout.lay_out(
-        answer,
-        Cursor { guest: guest.samples, output: host.samples },
-        Evidence(guest.matches, tolerance),
-      ).track,
-      hints_of(guest),
-    )
+    identical(result, for_fit(answer, guest, host, tolerance))
   }
 
   nominal = Rate { host: host.sample_rate, guest: guest.sample_rate }
-  fit = Fitter.fit(guest.matches, nominal, tolerance)
+  for_fit(Fitter.fit(guest.matches, nominal, tolerance), guest, host, tolerance)
+}
+
+fn for_fit(fit: Fit, guest: Guest, host: Host, tolerance: Positive) -> GuestPlan {
+  claim rules.is_plan_for(result, guest, host, tolerance)
+  claim rules.has_due_concern_at(fit.rate, result, guest, host, tolerance)
+
   end = Cursor { guest: guest.samples, output: host.samples }
-  track = layout.lay_out(fit, end, Evidence(guest.matches, tolerance)).track
+  halfway = layout.lay_out(fit, end, Evidence(guest.matches, tolerance))
+  windows = window.windows(halfway.track)
+  hints = Hints(guest.quiet else [], guest.splices)
+  track = placement.place_jumps(halfway, windows, hints)
   matches = guest.matches.map(pair => match_result(track, pair, tolerance))
-  segments = corrections(track, hints_of(guest))
+  segments = corrections(track, windows, hints)
   prove every reported in matches {
     any each in segments { rules.leaves_result(each, reported, tolerance) }
   }
 
+  nominal = Rate { host: host.sample_rate, guest: guest.sample_rate }
   drift = drift_ppm(fit.rate, nominal)
   knows_speech = guest.quiet is not none
   GuestPlan {
@@ -106,8 +110,6 @@ fn for_guest(guest: Guest, host: Host, tolerance: Positive) -> GuestPlan {
     matches,
   }
 }
-
-fn hints_of(guest: Guest) -> Hints { Hints(guest.quiet else [], guest.splices) }
 
 fn match_result(track: Track, pair: Match, tolerance: Positive) -> MatchResult {
   claim result.host == pair.host and result.guest == pair.guest
@@ -136,7 +138,8 @@ fn drift_ppm(fitted: Rate, nominal: Rate) -> F64 {
   if ppm == 0.0 { 0.0 } else { ppm }  // Never write -0.
 }
 
-fn corrections(track: Track, hints: Hints) -> List<Correction> {
+fn corrections(track: Track, windows: [Span?], hints: Hints) -> List<Correction> {
+  require windows.size == track.segments.size
   claim result.size == track.segments.size and every i, segment in track.segments {
     Correction { ..result[i], window: none, placed: none } == correction(segment)
   }
@@ -160,7 +163,6 @@ fn corrections(track: Track, hints: Hints) -> List<Correction> {
     stays_confirmed(track.segments[i - 1], track.segments[i], track.evidence)
   }
 
-  windows = window.windows(track)
   List.filled_by(windows.size, i => {
     segment = track.segments[i]
     placed: Placed? = if segment.is_jump() { hints.placed(segment) } else { none }

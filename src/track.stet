@@ -148,7 +148,7 @@ pub spec fn is_confirmed_jump(stretch: Stretch, at: Cursor, evidence: Evidence) 
   gap_before(stretch, at) is some(gap) and is_confirmed(gap, stretch, evidence)
 }
 
-fn gap_before(stretch: Stretch, at: Cursor) -> Segment? {
+pub fn gap_before(stretch: Stretch, at: Cursor) -> Segment? {
   guest = Span { start: at.guest, end: stretch.guest.start }
   output = Span { start: at.output, end: stretch.output.start }
   is_first = at.output == 0
