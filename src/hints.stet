@@ -25,10 +25,27 @@ fn merged(spans: [QuietSpan]) -> List<QuietSpan> {
   joined
 }
 
-// Where in its window the jump should start, if there's a better place than halfway.
-pub fn Hints.best_start(self, halfway: Segment, window: Span) -> Size? {
-  if halfway.reason != :dropout { return none }
-  nearest(@splices_in(window), halfway.guest.start)
+// Where in its window the jump should start, if the hints have a place for it. Rounding makes a
+// cut's length depend on its place, so `ends_by(start, limit)` says whether it would end in time.
+pub fn Hints.best_start(
+  self,
+  halfway: Segment,
+  window: Span,
+  ends_by: fn(Size, Size) -> Bool,
+) -> Size? {
+  target = halfway.guest.start
+  if halfway.reason == :dropout and nearest(@splices_in(window), target) is some(splice) {
+    return splice
+  }
+
+  nearest(@quiet_in(window).filter_map(room => nearest_start_in(room, target, ends_by)), target)
+}
+
+// A later start never ends earlier, so the starts that fit are the room's first few.
+fn nearest_start_in(room: Span, target: Size, ends_by: fn(Size, Size) -> Bool) -> Size? {
+  useful = max(target - room.start, 0) + 1
+  fitting = useful.partition_point(step => ends_by(room.start + step, room.end))
+  if fitting == 0 { none } else { room.start + fitting - 1 }
 }
 
 // The earlier one wins a tie.
@@ -40,6 +57,16 @@ fn nearest(starts: [Size], target: Size) -> Size? {
 fn Hints.splices_in(self, window: Span) -> [Size] {
   later = @splices[@splices.partition_point(splice => splice < window.start)..]
   later[..later.partition_point(splice => splice <= window.end)]
+}
+
+// The part of each quiet span that's in the window. One that only touches it has room for a
+// dropout.
+fn Hints.quiet_in(self, window: Span) -> List<Span> {
+  later = @quiet[@quiet.partition_point(span => span.end < window.start)..]
+  later[..later.partition_point(span => span.start <= window.end)].map(span => Span {
+    start: max(span.start, window.start),
+    end: min(span.end, window.end),
+  })
 }
 
 // This goes by where the jump is, and not by how it got there.

@@ -112,6 +112,17 @@ pub fn Line.next_stretch(self, from: Cursor, until: Size, end: Cursor) -> Stretc
 
 // The silence or the skip that leads from this line to `next`, at the guest's sample `at`.
 pub fn Line.jump_to(self, next: Line, at: Size, end: Cursor) -> Segment? {
-  from = Cursor { guest: at, output: try Size.of(@output_at(at)) }
+  from = try @cursor_at(at)
   gap_before(try next.next_stretch(from, end.guest, end), from)
+}
+
+// Whether the audio has resumed by the guest's sample `limit`, after that jump.
+pub fn Line.jump_ends_by(self, next: Line, at: Size, limit: Size, end: Cursor) -> Bool {
+  @cursor_at(at) is some(from)
+    and next.next_stretch(from, end.guest, end) is some(stretch)
+    and stretch.guest.start <= limit
+}
+
+fn Line.cursor_at(self, guest: Size) -> Cursor? {
+  Cursor { guest, output: try Size.of(@output_at(guest)) }
 }

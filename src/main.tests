@@ -506,3 +506,106 @@ test "a bad entry in either list is refused by name" with scenarios {
       == refused(`"guests[0].splices[1]": is past the end of the guest's recording`)
   })
 }
+
+test "without a splice, a dropout goes to the nearest quiet place" with scenarios {
+  with_tool(() => {
+    output = run_episode([
+      with_lists("ann", 12_000, [(13_500_000, 13_520_000), (12_000_000, 12_600_000)], [20_000_000]),
+      with_lists("bob", 12_000, [(13_060_000, 13_100_000), (12_800_000, 12_860_000)]),
+      with_lists("cat", 12_000, [(12_900_000, 14_000_000)]),
+      with_lists("dan", 12_000, [(11_000_000, 11_520_001)]),
+      with_lists("eve", 12_000, [(11_000_000, 11_520_000), (14_400_000, 15_000_000)]),
+    ])
+
+    starts = [12_600_000, 12_860_000, 12_960_000, 11_520_001, 14_400_000]
+    expect output.exit_code == 0 and output.stderr == ""
+    expect jumps(output) == starts.map(at => "dropout {at}..{at} in 11520001..14400000 quiet")
+    expect summaries(output) == starts.map(at => jump_at(at, 12_000))
+  })
+}
+
+test "a cut goes to the nearest quiet span that holds all of it" with scenarios {
+  with_tool(() => {
+    touching: List<(Size, Size)> = [
+      (13_406_000, 13_412_000),
+      (12_950_000, 12_961_999),
+      (13_400_000, 13_406_000),
+    ]
+    overlapping: List<(Size, Size)> = [
+      (12_000_000, 12_500_000),
+      (12_100_000, 12_200_000),
+      (12_490_000, 12_505_000),
+    ]
+    output = run_episode([
+      with_lists("ann", -12_000, touching, [12_900_000]),
+      with_lists("bob", -12_000, overlapping),
+      with_lists("cat", -12_000, [(14_388_000, 15_000_000)]),
+    ])
+
+    starts = [13_400_000, 12_493_000, 14_388_000]
+    expect output.exit_code == 0 and output.stderr == ""
+    expect jumps(output)
+      == starts.map(at => "host_gap {at}..{at + 12_000} in 11520001..14400000 quiet")
+    expect summaries(output) == starts.map(at => jump_at(at, -12_000))
+  })
+}
+
+// Each of Ann's spans is a sample short of holding the cut inside its window.
+test "a jump with no place stays halfway, and a long one is long anywhere" with scenarios {
+  with_tool(() => {
+    output = run_episode([
+      with_lists("ann", -12_000, [(11_000_000, 11_532_000), (14_388_001, 15_000_000)]),
+      with_lists("bob", 12_000, []),
+      with_lists("cat", 48_001, []),
+      with_lists("dan", 48_001, [], [12_000_000]),
+    ])
+
+    expect output.exit_code == 1 and output.stderr.contains("ann")
+    expect jumps(output) == [
+      "host_gap 12954000..12966000 in 11520001..14400000 halfway",
+      "dropout 12960000..12960000 in 11520001..14400000 halfway",
+      "dropout 12960000..12960000 in 11520001..14400000 halfway",
+      "dropout 12000000..12000000 in 11520001..14400000 splice",
+    ]
+    expect summaries(output) == [
+      jump_at(12_954_000, -12_000, "in_speech"),
+      jump_at(12_960_000, 12_000, "in_speech"),
+      jump_at(12_960_000, 48_001, "long_jump"),
+      jump_at(12_000_000, 48_001, "long_jump"),
+    ]
+  })
+}
+
+test "each jump moves in its own window, and a bad match that one passes gets a new error"
+    with scenarios {
+  with_tool(() => {
+    shifts = List.filled(4, 96_000) + [138_000] + List.filled(4, 108_000) + List.filled(4, 84_000)
+    guest = Guest {
+      ..ten_minutes("ann", spaced(shifts, (2_880_000, 2_880_000))),
+      samples: 40_000_000,
+      quiet: quiet_spans([
+        (26_000_000, 26_100_000),
+        (28_900_000, 29_000_000),
+        (0, 48_000),
+        (39_000_000, 40_000_000),
+      ]),
+      splices: [15_000_000],
+    }
+
+    host = Host { sample_rate: 48_000, samples: 39_840_000 }
+    output = run_command("", input: json.encode(Episode { host, guests: [guest] }))
+    expect output.exit_code == 0 and output.stderr == ""
+    expect jumps(output) == [
+      "dropout 15000000..15000000 in 11520001..17280000 splice, "
+        + "host_gap 26076000..26100000 in 25920001..28800000 quiet",
+    ]
+    expect summaries(output) == [
+      Summary {
+        segments: "late_start 0>96000, drift 15000000>15000000, dropout 0>12000, "
+          + "drift 11076000>11076000, host_gap 24000>0, drift 13656000>13656000, "
+          + "after_host 244000>0",
+        errors: zeros(4) + [-42_000] + zeros(8),
+      },
+    ]
+  })
+}

@@ -18,7 +18,9 @@ pub fn place_jumps(layout: Layout, windows: [Span?], hints: Hints) -> Track {
 fn best_place(layout: Layout, index: Size, window: Span, hints: Hints) -> Segment? {
   halfway = layout.track.segments[index]
   (before, after) = (layout.lines[index - 1], layout.lines[index + 1])
-  start = try hints.best_start(halfway, window)
-  jump = try before.jump_to(after, start, layout.track.end)
+  end = layout.track.end
+  start =
+    try hints.best_start(halfway, window, (at, limit) => before.jump_ends_by(after, at, limit, end))
+  jump = try before.jump_to(after, start, end)
   if jump.reason == halfway.reason and jump.guest.is_inside(window) { jump } else { none }
 }
