@@ -84,7 +84,8 @@ fn for_guest(guest: Guest, host: Host, tolerance: Positive) -> GuestPlan {
   for_fit(Fitter.fit(guest.matches, nominal, tolerance), guest, host, tolerance)
 }
 
-fn for_fit(fit: Fit, guest: Guest, host: Host, tolerance: Positive) -> GuestPlan {
+// The plan that follows from Python's answer.
+pub fn for_fit(fit: Fit, guest: Guest, host: Host, tolerance: Positive) -> GuestPlan {
   claim rules.is_plan_for(result, guest, host, tolerance)
   claim rules.has_due_concern_at(fit.rate, result, guest, host, tolerance)
 
