@@ -1,5 +1,5 @@
 #!/usr/bin/env python3
-"""Runs the built program on three hours with two guests and a match every second, and checks its JSON."""
+"""Runs the built program on three hours with three guests and a match every second, and checks its JSON."""
 import json
 import os
 import random
@@ -44,10 +44,31 @@ def check(given, plan, planned_samples, ppm, dropouts):
     assert statuses == ["off" if second % 20 == 7 else "in_step" for second in range(SECONDS)]
 
 
+def with_lists(given):
+    """Adds a short pause every quarter of a second, and splices at some dropouts and far from any."""
+    rate = given["sample_rate"]
+    quiet = [{"start": at + 100, "end": at + 500} for at in range(0, given["samples"], rate // 4)]
+    splices = [second * rate - 9 for second in range(240, SECONDS, 240)]
+    splices += [second * rate + 9 for second in range(5, SECONDS, 2) if second % 120 < 100]
+    return given | {"name": "cy", "quiet": quiet[::-1], "splices": splices}
+
+
+def check_places(given, plan):
+    """Every other dropout has a splice. The rest go to the pause that's just after halfway."""
+    rate = given["sample_rate"]
+    assert [(each["guest_start"], each["placed"]) for each in plan["segments"] if "window" in each] == [
+        (second * rate - 9, "splice") if second % 240 == 0 else (second * rate - rate // 2 + 100, "quiet")
+        for second in range(120, SECONDS, 120)
+    ]
+
+
 host = {"sample_rate": HOST_RATE, "samples": (SECONDS + 30) * HOST_RATE}
 ann, bo = guest("ann", 44_100, 85, 3600), guest("bo", 48_000, -140, 120)
-episode = json.dumps({"host": host, "guests": [ann, bo]})
+cy = with_lists(bo)
+episode = json.dumps({"host": host, "guests": [ann, bo, cy]})
 output = subprocess.run([os.environ["PROGRAM"]], input=episode, text=True, stdout=subprocess.PIPE, check=True).stdout
-ann_plan, bo_plan = json.loads(output)["guests"]
+ann_plan, bo_plan, cy_plan = json.loads(output)["guests"]
 check(ann, ann_plan, host["samples"], ppm=85, dropouts=2)
 check(bo, bo_plan, host["samples"], ppm=-140, dropouts=89)
+check(cy, cy_plan, host["samples"], ppm=-140, dropouts=89)
+check_places(cy, cy_plan)
