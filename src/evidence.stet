@@ -31,7 +31,18 @@ pub fn Evidence.matches_in(self, span: Span) -> [Match] {
 
 // The matches that the stretch puts within the tolerance.
 pub fn Evidence.in_step_with(self, stretch: Stretch) -> List<Match> {
+  claim every pair in result { @matches.has(pair) and is_in_step(pair, stretch, @tolerance) }
+  claim every pair in @matches {
+    not is_in_step(pair, stretch, @tolerance) or result.has(pair)
+  }
+
   @matches_in(stretch.guest).filter(pair => stretch.error_at(pair).abs() <= @tolerance)
+}
+
+pub spec fn is_in_step(pair: Match, segment: Segment, tolerance: Int) -> Bool {
+  segment.reason == :drift
+    and segment.guest.has(pair.guest)
+    and error_from(segment, pair, segment).abs() <= tolerance
 }
 
 // Three matches, at different places in the stretch that follows the gap, each need that gap.

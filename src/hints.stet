@@ -1,20 +1,48 @@
 // Where the pipeline says that a jump wouldn't be heard.
 import ./episode { QuietSpan }
-import ./segment { Segment, Span }
+import ./rules { is_quiet_sample, lies_in_quiet }
+import ./segment { Reason, Segment, Span }
 
 pub type Placed = splice | quiet | halfway
 
-// Both lists are in order, and no two quiet spans touch.
-pub type Hints { quiet: List<QuietSpan>, splices: List<Size> }
+pub type Hints { pub readonly quiet: List<QuietSpan>, pub readonly splices: List<Size> }
+  claim are_apart(@quiet) and @splices.is_sorted()
+
+// The spans are in order, and no two touch.
+spec fn are_apart(spans: [QuietSpan]) -> Bool {
+  every later in 0..spans.size {
+    every earlier in 0..later { spans[earlier].end < spans[later].start }
+  }
+}
+
+pub spec fn Hints.is_empty(self) -> Bool { @quiet.size == 0 and @splices.size == 0 }
+
+// These hints say the same as the two lists.
+pub spec fn Hints.are_from(self, quiet: [QuietSpan], splices: [Size]) -> Bool {
+  cover_the_same(@quiet, quiet) and every at: Size { @splices.has(at) == splices.has(at) }
+}
+
+spec fn cover_the_same(a: [QuietSpan], b: [QuietSpan]) -> Bool {
+  every sample: Int { is_quiet_sample(sample, a) == is_quiet_sample(sample, b) }
+}
 
 pub fn Hints.new(quiet: [QuietSpan], splices: [Size]) -> Hints {
+  claim result.are_from(quiet, splices)
+  claim if quiet.is_empty() and splices.is_empty() { result.is_empty() }
+
   Hints { quiet: merged(quiet), splices: splices.sorted() }
 }
 
 // Joins the spans that touch or overlap.
 fn merged(spans: [QuietSpan]) -> List<QuietSpan> {
+  claim are_apart(result) and cover_the_same(result, spans) and result.size <= spans.size
+
+  ordered = spans.sorted_by(each => each.start)
   var joined = List<QuietSpan>()
-  for span in spans.sorted_by(each => each.start) {
+  for at, span in ordered {
+    invariant are_apart(joined) and cover_the_same(joined, ordered[..at]) and joined.size <= at
+    invariant every each in joined { at > 0 and each.start <= ordered[at - 1].start }
+
     if joined.last() is some(last) and span.start <= last.end {
       joined[joined.size - 1] = Span { start: last.start, end: max(last.end, span.end) }
     } else {
@@ -33,6 +61,8 @@ pub fn Hints.best_start(
   window: Span,
   ends_by: fn(Size, Size) -> Bool,
 ) -> Size? {
+  claim if @is_empty() { result is none }
+
   target = halfway.guest.start
   if halfway.reason == :dropout and nearest(@splices_in(window), target) is some(splice) {
     return splice
@@ -71,15 +101,38 @@ fn Hints.quiet_in(self, window: Span) -> List<Span> {
 
 // This goes by where the jump is, and not by how it got there.
 pub fn Hints.placed(self, jump: Segment) -> Placed {
+  claim result == rules.due_place(jump.reason, jump.guest.start, jump.guest.end, @quiet, @splices)
+
   if jump.reason == :dropout and @is_splice(jump.guest.start) { return :splice }
   if @is_quiet(jump.guest) { :quiet } else { :halfway }
 }
 
 fn Hints.is_splice(self, guest: Size) -> Bool {
+  claim result == @splices.has(guest)
+
   @splices.get(@splices.partition_point(splice => splice < guest)) == guest
 }
 
 fn Hints.is_quiet(self, audio: Span) -> Bool {
+  claim result == lies_in_quiet(audio.start, audio.end, @quiet)
+
   span = @quiet.get(@quiet.partition_point(each => each.end < audio.end)) else return false
   audio.is_inside(span)
+}
+
+pub proof fn Hints.place_is_the_same(
+  self,
+  reason: Reason,
+  audio: Span,
+  quiet: [QuietSpan],
+  splices: [Size],
+) {
+  require @are_from(quiet, splices)
+  claim rules.due_place(reason, audio.start, audio.end, @quiet, @splices)
+    == rules.due_place(reason, audio.start, audio.end, quiet, splices)
+
+  prove is_quiet_sample(audio.start, @quiet) == is_quiet_sample(audio.start, quiet)
+  prove is_quiet_sample(audio.start - 1, @quiet) == is_quiet_sample(audio.start - 1, quiet)
+  prove lies_in_quiet(audio.start, audio.end, @quiet)
+    == lies_in_quiet(audio.start, audio.end, quiet)
 }

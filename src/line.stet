@@ -17,11 +17,15 @@ pub spec fn Line.puts(self, guest: Int, output: Int) -> Bool {
   -@rate.guest < 2 * @lag(guest, output) <= @rate.guest
 }
 
-// Both ends of the stretch are on the line, to half a sample at the lower of the two rates.
+// Both ends of the stretch are on the line.
 pub spec fn Line.carries(self, stretch: Segment) -> Bool {
-  limit = max(@rate.guest, @rate.host)
-  2 * @lag(stretch.guest.start, stretch.output.start).abs() <= limit
-    and 2 * @lag(stretch.guest.end, stretch.output.end).abs() <= limit
+  @passes(stretch.guest.start, stretch.output.start)
+    and @passes(stretch.guest.end, stretch.output.end)
+}
+
+// The place is on the line, to half a sample at the lower of the two rates.
+pub spec fn Line.passes(self, guest: Int, output: Int) -> Bool {
+  2 * @lag(guest, output).abs() <= max(@rate.guest, @rate.host)
 }
 
 // The audio is between `from` and `until` in the recording, and the line puts it between `from` and
@@ -112,6 +116,10 @@ pub fn Line.next_stretch(self, from: Cursor, until: Size, end: Cursor) -> Stretc
 
 // The silence or the skip that leads from this line to `next`, at the guest's sample `at`.
 pub fn Line.jump_to(self, next: Line, at: Size, end: Cursor) -> Segment? {
+  claim if result is some(jump) {
+    @passes(jump.guest.start, jump.output.start) and next.passes(jump.guest.end, jump.output.end)
+  }
+
   from = try @cursor_at(at)
   gap_before(try next.next_stretch(from, end.guest, end), from)
 }

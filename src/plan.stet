@@ -1,15 +1,18 @@
 // The correction list, in the shape that it's written in.
+part proofs/plan
+
 import json { Json }
 import ./episode { Episode, Guest, Host, Match }
-import ./evidence { Evidence, is_confirmed }
+import ./evidence { Evidence, are_same, is_confirmed, is_in_step }
 import ./fitter { Fit, Fitter, Positive, Rate }
 import ./hints { Hints, Placed }
-import ./layout
+import ./layout { Layout }
+import ./moves { stays_in_step }
 import ./placement
 import ./review { Concern, MatchResult, Status }
 import ./rules
 import ./segment { Action, Reason, Segment, Span, Stretch }
-import ./track { Cursor, Track }
+import ./track { Cursor, Track, may_become }
 import ./window
 
 pub data Plan {
@@ -80,8 +83,8 @@ fn for_guest(guest: Guest, host: Host, tolerance: Positive) -> GuestPlan {
     identical(result, for_fit(answer, guest, host, tolerance))
   }
 
-  nominal = Rate { host: host.sample_rate, guest: guest.sample_rate }
-  for_fit(Fitter.fit(guest.matches, nominal, tolerance), guest, host, tolerance)
+  fit = Fitter.fit(guest.matches, nominal_rate(guest, host), tolerance)
+  for_fit(fit, guest, host, tolerance)
 }
 
 // The plan that follows from Python's answer.
@@ -89,18 +92,24 @@ pub fn for_fit(fit: Fit, guest: Guest, host: Host, tolerance: Positive) -> Guest
   claim rules.is_plan_for(result, guest, host, tolerance)
   claim rules.has_due_concern_at(fit.rate, result, guest, host, tolerance)
 
-  end = Cursor { guest: guest.samples, output: host.samples }
-  halfway = layout.lay_out(fit, end, Evidence(guest.matches, tolerance))
-  windows = window.windows(halfway.track)
-  hints = Hints(guest.quiet else [], guest.splices)
-  track = placement.place_jumps(halfway, windows, hints)
-  matches = guest.matches.map(pair => match_result(track, pair, tolerance))
-  segments = corrections(track, windows, hints)
-  prove every reported in matches {
-    any each in segments { rules.leaves_result(each, reported, tolerance) }
-  }
+  // What's written is the layout with its jumps placed, so the claims on both of those hold of it.
+  spec laid = lay_out(fit, guest, host, tolerance)
+  spec due_windows = window.windows(laid.track)
+  spec placed = placement.place_jumps(laid, due_windows, hints_of(guest))
+  claim is_written(result, placed, due_windows, guest.matches)
+  claim identical(result.drift_ppm, drift_ppm(fit.rate, nominal_rate(guest, host)))
 
-  nominal = Rate { host: host.sample_rate, guest: guest.sample_rate }
+  halfway = lay_out(fit, guest, host, tolerance)
+  windows = window.windows(halfway.track)
+  hints = hints_of(guest)
+  track = placement.place_jumps(halfway, windows, hints)
+  matches = match_results(track, guest.matches, tolerance)
+  segments = corrections(track, windows, hints)
+  proof segments_keep_rules(segments, track, guest, host)
+  proof results_keep_rules(matches, segments, track, tolerance)
+  proof places_keep_rules(segments, track, windows, hints, guest)
+
+  nominal = nominal_rate(guest, host)
   drift = drift_ppm(fit.rate, nominal)
   knows_speech = guest.quiet is not none
   GuestPlan {
@@ -112,11 +121,93 @@ pub fn for_fit(fit: Fit, guest: Guest, host: Host, tolerance: Positive) -> Guest
   }
 }
 
-fn match_result(track: Track, pair: Match, tolerance: Positive) -> MatchResult {
-  claim result.host == pair.host and result.guest == pair.guest
-  claim any segment in track.segments {
-    rules.leaves_result(correction(segment), result, tolerance)
+// The lists never add or remove a jump, move one out of its window, or put out of step a match
+// that's in step without them. Python never sees them, so its answer is the same either way.
+pub proof fn lists_only_move_jumps(fit: Fit, guest: Guest, host: Host, tolerance: Positive) {
+  spec without_lists = Guest { ..guest, quiet: none, splices: [] }
+  claim if for_fit(fit, without_lists, host, tolerance) returns halfway {
+    rules.has_true_windows(halfway)
+      and if for_fit(fit, guest, host, tolerance) returns moved {
+        rules.only_moves_jumps(halfway, moved)
+      }
   }
+
+  if for_fit(fit, without_lists, host, tolerance) returns halfway {
+    laid = lay_out(fit, without_lists, host, tolerance)
+    windows = window.windows(laid.track)
+    prove is_written(halfway, laid.track, windows, guest.matches)
+    windows_keep_rules(halfway, laid.track, windows, guest.matches)
+    if for_fit(fit, guest, host, tolerance) returns moved {
+      prove laid == lay_out(fit, guest, host, tolerance)
+      track = placement.place_jumps(laid, windows, hints_of(guest))
+      prove is_written(moved, track, windows, guest.matches)
+      moves_keep_rules(halfway, moved, laid.track, track, windows, guest.matches)
+    }
+  }
+}
+
+fn nominal_rate(guest: Guest, host: Host) -> Rate {
+  Rate { host: host.sample_rate, guest: guest.sample_rate }
+}
+
+fn lay_out(fit: Fit, guest: Guest, host: Host, tolerance: Positive) -> Layout {
+  end = Cursor { guest: guest.samples, output: host.samples }
+  layout.lay_out(fit, end, Evidence(guest.matches, tolerance))
+}
+
+fn hints_of(guest: Guest) -> Hints { Hints(guest.quiet else [], guest.splices) }
+
+// The plan lists the track's segments with these windows, and says which matches it puts in step.
+spec fn is_written(plan: GuestPlan, track: Track, windows: [Span?], matches: [Match]) -> Bool {
+  writes_all(plan.segments, track)
+    and windows.size == plan.segments.size
+    and (every i, each in plan.segments { each.window == windows[i] })
+    and plan.matches.size == matches.size
+    and every i, pair in matches { reports(plan.matches[i], pair, track) }
+}
+
+spec fn writes_all(segments: [Correction], track: Track) -> Bool {
+  segments.size == track.segments.size
+    and every i, segment in track.segments { writes(segments[i], segment) }
+}
+
+spec fn writes(each: Correction, segment: Segment) -> Bool {
+  Correction { ..each, window: none, placed: none } == correction(segment)
+    and (each.placed is not none) == segment.is_jump()
+}
+
+spec fn is_placed(each: Correction, segment: Segment, hints: Hints) -> Bool {
+  if not segment.is_jump() { return true }
+  each.placed == rules.due_place(
+    segment.reason, segment.guest.start, segment.guest.end, hints.quiet, hints.splices,
+  )
+}
+
+spec fn reports(reported: MatchResult, pair: Match, track: Track) -> Bool {
+  reported.host == pair.host
+    and reported.guest == pair.guest
+    and (reported.status == :in_step)
+      == track.segments.any(segment => is_in_step(pair, segment, track.evidence.tolerance))
+}
+
+fn match_results(track: Track, matches: [Match], tolerance: Positive) -> List<MatchResult> {
+  proved require tolerance == track.evidence.tolerance
+  claim result.size == matches.size and rules.has_equal_repeats(result)
+  claim every i, pair in matches { reports(result[i], pair, track) }
+  claim every reported in result { is_left_by(reported, track, tolerance) }
+
+  matches.map(pair => match_result(track, pair, tolerance))
+}
+
+spec fn is_left_by(reported: MatchResult, track: Track, tolerance: Int) -> Bool {
+  any segment in track.segments {
+    rules.leaves_result(correction(segment), reported, tolerance)
+  }
+}
+
+fn match_result(track: Track, pair: Match, tolerance: Positive) -> MatchResult {
+  proved require tolerance == track.evidence.tolerance
+  claim reports(result, pair, track) and is_left_by(result, track, tolerance)
 
   segment = track.segment_at(pair.guest)
   error = Int(segment.error_at(pair))
@@ -140,28 +231,12 @@ fn drift_ppm(fitted: Rate, nominal: Rate) -> F64 {
 }
 
 fn corrections(track: Track, windows: [Span?], hints: Hints) -> List<Correction> {
-  require windows.size == track.segments.size
-  claim result.size == track.segments.size and every i, segment in track.segments {
-    Correction { ..result[i], window: none, placed: none } == correction(segment)
-  }
-
-  claim rules.has_confirmed_gaps(
-    result, track.evidence.matches, track.end.output, track.evidence.tolerance,
-  )
-
-  prove every i in 1..track.segments.size {
-    if track.segments[i].reason == :drift {
-      if is_confirmed(track.segments[i - 1], track.segments[i], track.evidence) {
-        rules.is_confirmed(
-          correction(track.segments[i - 1]),
-          correction(track.segments[i]),
-          track.evidence.matches,
-          track.evidence.tolerance,
-        )
-      }
-    }
-  } by {
-    stays_confirmed(track.segments[i - 1], track.segments[i], track.evidence)
+  proved require windows.size == track.segments.size
+  claim result.size == track.segments.size
+  claim every i, segment in track.segments {
+    writes(result[i], segment)
+      and result[i].window == windows[i]
+      and is_placed(result[i], segment, hints)
   }
 
   List.filled_by(windows.size, i => {
@@ -169,12 +244,6 @@ fn corrections(track: Track, windows: [Span?], hints: Hints) -> List<Correction>
     placed: Placed? = if segment.is_jump() { hints.placed(segment) } else { none }
     Correction { ..correction(segment), window: windows[i], placed }
   })
-}
-
-proof fn stays_confirmed(gap: Segment, next: Stretch, evidence: Evidence) {
-  claim if is_confirmed(gap, next, evidence) {
-    rules.is_confirmed(correction(gap), correction(next), evidence.matches, evidence.tolerance)
-  }
 }
 
 fn correction(segment: Segment) -> Correction {

@@ -1,10 +1,11 @@
 // The rules in NOTES.md, as they apply to the plan that's written. They use only its fields and
 // the input, and none of the code that makes a plan, so that a slip there can't change them too.
-import ./episode { Guest, Host, Match }
+import ./episode { Guest, Host, Match, QuietSpan }
 import ./fitter { Rate }
+import ./hints { Placed }
 import ./plan { Correction, GuestPlan }
 import ./review { Concern, MatchResult }
-import ./segment { is_nearest }
+import ./segment { Reason, is_nearest }
 
 // `tolerance` is how far off a good match may be, in the host's samples.
 pub spec fn is_plan_for(plan: GuestPlan, guest: Guest, host: Host, tolerance: Int) -> Bool {
@@ -14,8 +15,105 @@ pub spec fn is_plan_for(plan: GuestPlan, guest: Guest, host: Host, tolerance: In
     and plan.segments.all(each => has_true_action(each) and has_true_reason(each, host))
     and has_confirmed_gaps(plan.segments, guest.matches, host.samples, tolerance)
     and reports_every_match(plan, guest.matches, tolerance)
+    and plan.segments.all(each => has_true_place(each, guest))
     and has_due_concern(plan, guest, host, tolerance)
     and (plan.concern is not none or needs_no_listener(plan, guest, host))
+    and (plan.concern is not none or spares_speech(plan, guest, host))
+}
+
+// Whatever it's called, no skip in the middle of the track takes a sample of speech, and no silence
+// comes between two of them except on a splice.
+spec fn spares_speech(plan: GuestPlan, guest: Guest, host: Host) -> Bool {
+  quiet = guest.quiet else return true
+  every gap in plan.segments {
+    if gap.action != :resample and gap.output_start > 0 and output_end(gap) < host.samples {
+      (every sample in gap.guest_start..guest_end(gap) { is_quiet_sample(sample, quiet) })
+        and (is_quiet_sample(gap.guest_start - 1, quiet)
+          or is_quiet_sample(gap.guest_start, quiet)
+          or guest.splices.has(gap.guest_start))
+    }
+  }
+}
+
+pub spec fn is_quiet_sample(sample: Int, quiet: [QuietSpan]) -> Bool {
+  quiet.any(span => span.start <= sample < span.end)
+}
+
+// Jumps alone have the two fields. Each is inside its window, and is where `placed` says.
+pub spec fn has_true_place(each: Correction, guest: Guest) -> Bool {
+  if each.reason is not :dropout | :host_gap { return each.window is none and each.placed is none }
+  quiet = guest.quiet else []
+  each.window is some(window)
+    and window.start <= each.guest_start
+    and guest_end(each) <= window.end
+    and each.placed
+      == due_place(each.reason, each.guest_start, guest_end(each), quiet, guest.splices)
+}
+
+pub spec fn due_place(
+  reason: Reason,
+  start: Size,
+  end: Int,
+  quiet: [QuietSpan],
+  splices: [Size],
+) -> Placed {
+  if reason == :dropout and splices.has(start) {
+    :splice
+  } else if lies_in_quiet(start, end, quiet) {
+    :quiet
+  } else {
+    :halfway
+  }
+}
+
+// Spans that touch or overlap count as one, so a cut may lie across several.
+pub spec fn lies_in_quiet(start: Int, end: Int, quiet: [QuietSpan]) -> Bool {
+  if start == end { return quiet.any(span => span.start <= start <= span.end) }
+  every sample in start..end { is_quiet_sample(sample, quiet) }
+}
+
+// In a plan that's made without the lists, each window lies between the matches that are in step.
+pub spec fn has_true_windows(plan: GuestPlan) -> Bool {
+  every i, jump in plan.segments {
+    if jump.window is some(window) {
+      0 < i < plan.segments.size - 1
+        and is_window_start(window.start, plan.segments[i - 1], plan.matches)
+        and is_window_end(window.end, plan.segments[i + 1], plan.matches)
+    }
+  }
+}
+
+// One after the stretch's last match that's in step, or after its first sample if it has none.
+spec fn is_window_start(start: Int, before: Correction, matches: [MatchResult]) -> Bool {
+  matches.all(each => not is_in_step_in(each, before) or each.guest < start)
+    and (start == before.guest_start + 1
+      or matches.any(each => is_in_step_in(each, before) and each.guest + 1 == start))
+}
+
+// At the stretch's first match that's in step.
+spec fn is_window_end(end: Int, after: Correction, matches: [MatchResult]) -> Bool {
+  matches.all(each => not is_in_step_in(each, after) or end <= each.guest)
+    and matches.any(each => is_in_step_in(each, after) and each.guest == end)
+}
+
+pub spec fn is_in_step_in(reported: MatchResult, stretch: Correction) -> Bool {
+  reported.status == :in_step and stretch.guest_start <= reported.guest < guest_end(stretch)
+}
+
+// `halfway` is the plan that the guest gets without the lists. The moved plan has the same jumps
+// and windows, the same ends and drift, and every match in step that was.
+pub spec fn only_moves_jumps(halfway: GuestPlan, moved: GuestPlan) -> Bool {
+  identical(moved.drift_ppm, halfway.drift_ppm)
+    and moved.segments.size == halfway.segments.size
+    and moved.matches.size == halfway.matches.size
+    and (every i, each in halfway.segments {
+      moved.segments[i].reason == each.reason
+        and moved.segments[i].window == each.window
+        and (each.reason is :drift | :dropout | :host_gap or moved.segments[i] == each)
+    })
+    and every i, reported in halfway.matches {
+      if reported.status == :in_step { moved.matches[i].status == :in_step }
+    }
 }
 
 // A plan with no concern is applied unheard. So its drift is within 200 ppm, and whatever its
@@ -50,7 +148,7 @@ pub spec fn has_due_concern_at(
 
 // Each segment starts where the one before it ends, in both the recording and the track. Together
 // they cover the whole of each.
-spec fn covers_everything(segments: [Correction], guest: Guest, host: Host) -> Bool {
+pub spec fn covers_everything(segments: [Correction], guest: Guest, host: Host) -> Bool {
   segments.sum(each => each.output_samples) == host.samples
     and segments.sum(each => each.guest_samples) == guest.samples
     and every i in 0..segments.size {
@@ -59,14 +157,14 @@ spec fn covers_everything(segments: [Correction], guest: Guest, host: Host) -> B
     }
 }
 
-spec fn is_in_recorded_order(segments: [Correction]) -> Bool {
+pub spec fn is_in_recorded_order(segments: [Correction]) -> Bool {
   every later in 0..segments.size {
     every earlier in 0..later { guest_end(segments[earlier]) <= segments[later].guest_start }
   }
 }
 
 // The action is what the lengths call for, so no audio is lost under another name.
-spec fn has_true_action(each: Correction) -> Bool {
+pub spec fn has_true_action(each: Correction) -> Bool {
   match each.action {
     :resample => each.guest_samples > 0 and each.output_samples > 0
     :silence => each.guest_samples == 0 and each.output_samples > 0
@@ -75,7 +173,7 @@ spec fn has_true_action(each: Correction) -> Bool {
 }
 
 // The reason suits the action, and the segment's place in the track.
-spec fn has_true_reason(each: Correction, host: Host) -> Bool {
+pub spec fn has_true_reason(each: Correction, host: Host) -> Bool {
   is_at_start = each.output_start == 0
   is_at_end = output_end(each) == host.samples
   match each.reason {

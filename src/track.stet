@@ -29,6 +29,9 @@ pub type Track {
   // Later matches confirm every dropout and every host gap.
   claim has_confirmed_jumps(@segments, @evidence)
 
+  // Each comes straight after a stretch.
+  claim are_jumps_after_audio(@segments)
+
   // Nothing else interrupts the audio, whatever it's called.
   claim every later in 0..@segments.size {
     every earlier in 0..later {
@@ -58,7 +61,8 @@ pub type Draft {
     }
   }
 
-  claim has_confirmed_jumps(@segments, @evidence)
+  claim has_confirmed_jumps(@segments, @evidence) and are_jumps_after_audio(@segments)
+  claim if @segments.last() is some(last) { last.reason == :drift }
   claim every segment in @segments { may_precede_audio(segment) and is_in_place(segment, @end) }
   claim every segment in @segments { segment.reason is not :early_end | :after_host }
 
@@ -91,6 +95,12 @@ spec fn has_confirmed_jumps(segments: [Segment], evidence: Evidence) -> Bool {
         and segments[i + 1].reason == :drift
         and is_confirmed(segments[i], segments[i + 1], evidence)
     }
+  }
+}
+
+spec fn are_jumps_after_audio(segments: [Segment]) -> Bool {
+  every i, segment in segments {
+    if segment.is_jump() { i > 0 and segments[i - 1].reason == :drift }
   }
 }
 
@@ -196,14 +206,58 @@ pub fn Draft.finish(take self) -> Track {
 
 // The same track, with its jumps in other places.
 pub fn Track.with_segments(self, take segments: List<Segment>) -> Track {
+  proved require segments.size == @segments.size
+  proved require every i, segment in @segments { may_become(segment, segments[i]) }
+  proved require is_unbroken(segments, @end) and has_confirmed_jumps(segments, @evidence)
+  claim result.end == @end and result.evidence == @evidence and result.segments == old segments
+
+  proof unbroken_adds_up(segments, @end)
+  prove every i, segment in segments { is_in_place(segment, @end) } by {
+    if segment.is_jump() {
+      prove 0 < i < segments.size - 1
+      prove segments[i - 1].reason == :drift and segments[i + 1].reason == :drift
+      prove segments[i + 1].output.end <= @end.output
+    }
+  }
+
   Track { end: @end, evidence: @evidence, segments }
+}
+
+// A segment keeps its reason, and the silences and skips at the ends of the track don't change.
+pub spec fn may_become(segment: Segment, moved: Segment) -> Bool {
+  moved.reason == segment.reason
+    and (segment.reason == :drift or segment.is_jump() or moved == segment)
+}
+
+proof fn unbroken_adds_up(segments: [Segment], end: Cursor) {
+  require is_unbroken(segments, end)
+  claim segments.sum(segment => segment.output.size()) == end.output
+  claim segments.sum(segment => segment.guest.size()) == end.guest
+  claim is_in_recorded_order(segments)
+  claim every segment in segments {
+    segment.guest.end <= end.guest and segment.output.end <= end.output
+  }
+
+  if segments.last() is some(last) {
+    unbroken_adds_up(segments[..segments.size - 1], start_of(last))
+  }
 }
 
 // Whether `next` starts where `before` ends, and the matches confirm `before` if it's a jump.
 pub fn can_follow(before: Segment?, next: Segment, evidence: Evidence) -> Bool {
+  claim result == follows(before, next, evidence)
+
   previous = before else return start_of(next) == Cursor { guest: 0, output: 0 }
   end_of(previous) == start_of(next)
     and (not previous.is_jump() or (next.reason == :drift and evidence.confirms(previous, next)))
+}
+
+pub spec fn follows(before: Segment?, next: Segment, evidence: Evidence) -> Bool {
+  previous = before else return next.guest.start == 0 and next.output.start == 0
+  end_of(previous) == start_of(next)
+    and if previous.is_jump() {
+      next.reason == :drift and is_confirmed(previous, next, evidence)
+    }
 }
 
 // The segment that takes this sample of the recording.
