@@ -133,6 +133,4 @@ pub proof fn Hints.place_is_the_same(
 
   prove is_quiet_sample(audio.start, @quiet) == is_quiet_sample(audio.start, quiet)
   prove is_quiet_sample(audio.start - 1, @quiet) == is_quiet_sample(audio.start - 1, quiet)
-  prove lies_in_quiet(audio.start, audio.end, @quiet)
-    == lies_in_quiet(audio.start, audio.end, quiet)
 }

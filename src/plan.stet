@@ -135,7 +135,6 @@ pub proof fn lists_only_move_jumps(fit: Fit, guest: Guest, host: Host, tolerance
   if for_fit(fit, without_lists, host, tolerance) returns halfway {
     laid = lay_out(fit, without_lists, host, tolerance)
     windows = window.windows(laid.track)
-    prove is_written(halfway, laid.track, windows, guest.matches)
     windows_keep_rules(halfway, laid.track, windows, guest.matches)
     if for_fit(fit, guest, host, tolerance) returns moved {
       prove laid == lay_out(fit, guest, host, tolerance)
@@ -151,6 +150,13 @@ fn nominal_rate(guest: Guest, host: Host) -> Rate {
 }
 
 fn lay_out(fit: Fit, guest: Guest, host: Host, tolerance: Positive) -> Layout {
+  // The claims on `for_fit` use this too, so it has a claim of its own.
+  claim result == layout.lay_out(
+    fit,
+    Cursor { guest: guest.samples, output: host.samples },
+    Evidence(guest.matches, tolerance),
+  )
+
   end = Cursor { guest: guest.samples, output: host.samples }
   layout.lay_out(fit, end, Evidence(guest.matches, tolerance))
 }

@@ -214,9 +214,7 @@ pub fn Track.with_segments(self, take segments: List<Segment>) -> Track {
   proof unbroken_adds_up(segments, @end)
   prove every i, segment in segments { is_in_place(segment, @end) } by {
     if segment.is_jump() {
-      prove 0 < i < segments.size - 1
       prove segments[i - 1].reason == :drift and segments[i + 1].reason == :drift
-      prove segments[i + 1].output.end <= @end.output
     }
   }
 
