@@ -1,7 +1,7 @@
 // These tests call the real Python.
 import random
 import ./episode { SampleRate }
-import ./helpers { drifting }
+import ./helpers { drifting, quiet_spans }
 
 const host = Host { sample_rate: 48_000, samples: 30_000_000 }
 
@@ -220,4 +220,29 @@ test "a crowd of small jumps gets a plan" (steps: List<(u8, u8, i8)>) {
   recording = Guest { name: "ann", sample_rate: 8000, samples: guest + 1, matches }
   plan = for_guest(recording, Host { sample_rate: 8000, samples: guest + 400 }, 2)
   expect plan.matches.size == matches.size
+}
+
+// The jumps are close together here, so some stretches are only a few samples long.
+test "a crowd of small jumps can be moved, at any sample rate" (
+  steps: List<(u8, u8, i8)>,
+  pauses: List<(u16, u8)>,
+  marks: List<u16>,
+) {
+  (times, per) = each((1, 1), (5, 1), (1, 3))
+  var matches: List<Match> = [Match { host: 200, guest: 0 }], at = 0
+  for (count, gap, shift) in steps {
+    for _ in 0..count % 5 {
+      at += gap % 40
+      matches.push(Match { guest: at, host: 200 + at * times / per + shift })
+    }
+  }
+
+  spans: List<(Size, Size)> =
+    pauses.map(((start, length)) => { (start % (at + 1), min(start % (at + 1) + length, at) + 1) })
+
+  guest = Guest { name: "ann", sample_rate: SampleRate(8000 * per), samples: at + 1, matches }
+  listed = Guest { ..guest, quiet: quiet_spans(spans), splices: marks.map(mark => mark % (at + 1)) }
+  recorder = Host { sample_rate: SampleRate(8000 * times), samples: at * times / per + 400 }
+  expect for_guest(listed, recorder, 2).segments.map(each => (each.reason, each.window))
+    == for_guest(guest, recorder, 2).segments.map(each => (each.reason, each.window))
 }
