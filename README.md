@@ -11,6 +11,13 @@ Building needs Python 3.11 or later and a C compiler. Keep the folder driftplan.
 ## Input
 [example.json](example.json) has the `sample_rate` and the length in `samples` of the host and of each guest. Each of a guest's `matches` is one moment, as a sample's position in the host's recording and in the guest's, counted from 0. They may come in any order. `--tolerance` is how far off a good match may be, and is 5ms by default.
 
+A guest may also have two lists, which say where a jump won't be heard. Both are optional, in any order and in the guest's own samples.
+
+- `quiet` has spans from `start` up to but not including `end`. Spans that touch or overlap count as one. The rest of the recording is speech.
+- `splices` has positions, each the first sample after a place where the recorder may have lost audio.
+
+A negative position is refused. So is a span that's empty, backward or ends beyond `samples`, and a splice that isn't under `samples`.
+
 ## Output
 The plan is JSON. Every corrected track has the host's `sample_rate` and length in `samples`. Each guest has:
 
@@ -35,9 +42,28 @@ In the example, Ann's clock is 100 ppm fast, her third match is wrong, and she l
 | resample | drift | 11747000 | 12784572 |
 | silence | early_end | 0 | 69012 |
 
-The matches only show that a dropout lies between two of them, so its silence goes halfway. Closer matches place it better.
-
 It exits with 0 for a plan, 1 for a plan with a concern, 2 for bad input and 3 if the output couldn't be written.
+
+## Where a jump goes
+A jump is a `dropout` or a `host_gap`. The matches only show that it lies between two of them, so without the lists it goes halfway. Its segment has two more fields:
+
+- `window` is the span of the recording for a listener to search. It starts one sample after the last `in_step` match in the stretch before the jump, or after that stretch's first sample if it has none, and ends at the first one in the stretch after. It goes by the plan without the lists.
+- `placed` is `splice` for a dropout on a splice, else `quiet` if the jump is inside a quiet span, else `halfway`.
+
+Each jump stays whole and inside its window. A dropout goes on a splice if it can. Failing that, a jump goes inside a quiet span, and failing that it stays halfway. Among several places it takes the one that starts nearest to halfway, and the earlier in a tie. Say that Ann, in the example, also has:
+
+    "quiet": [{"start": 13900000, "end": 13950000}, {"start": 15000000, "end": 15040000}],
+    "splices": [4410000, 13700000]
+
+Her dropout's window is from 13230001 to 15876000, and its silence goes here:
+
+| Lists | `guest_start` | `placed` |
+|-|-:|-|
+| neither | 14553000 | `halfway` |
+| `quiet` alone | 15000000 | `quiet` |
+| both | 13700000 | `splice` |
+
+The lists only move jumps. A dropout keeps its length, and a cut does but for rounding. Errors, statuses and concerns are those of the moved plan. If rounding would leave a jump unconfirmed, or put a match out of step, then some jumps stay halfway, though as few as possible.
 
 ## Concerns
 A guest has one `concern` at most, which is the first of these that applies. Each gives a warning on standard error, and exit code 1.
@@ -49,6 +75,7 @@ A guest has one `concern` at most, which is the first of these that applies. Eac
 | `unsure_end` | The first two matches, or the last two, are missed, and the shift that would put one in step would do for the other. That end may be out of step, but two matches can't confirm a jump. |
 | `long_jump` | A `dropout` or a `host_gap` lasts over a second. It may be real, but someone should listen. Silences and skips at the ends of the track don't count. |
 | `odd_drift` | `drift_ppm`, as printed, is over 200 or under -200. Lost audio may have passed for drift, or a sample rate may be wrong. |
+| `in_speech` | The guest has a `quiet` list, even an empty one, and a jump is placed `halfway`. |
 
 A match is missed if it's `off` or `skipped`. Matches are taken in the order of the guest's recording, and a repeat counts once. One that's skipped within the tolerance of the cut, in both recordings, isn't counted at all.
 
@@ -58,6 +85,7 @@ These can all give a wrong plan that exits with 0:
 - A false jump of a second or less, such as from a few bad matches that agree.
 - A dropout that passes for drift within 200 ppm, as one between tight clusters of matches can.
 - A dropout beyond which there's only a single match, toward either end. That looks like one bad match, so that end stays out of step.
+- A quiet place, or one of several splices, is a guess at where the audio was lost. Speech between it and the real loss stays out of step.
 
 Noise near the tolerance, or a clock that wanders by about as much, can cause false jumps. With twenty matches or fewer, such noise gives one in a few plans out of a hundred, and such a clock often does. The remedy for both is a wider `--tolerance`.
 
@@ -70,10 +98,17 @@ Python proposes a rate and jumps, and Stet lays out the samples and decides whic
 - Each segment's `action` is what its lengths call for, and its `reason` suits that action and its place in the track.
 - A silence or a skip comes in the middle of the track only if three matches, at different places in the stretch after it, are in step with it and would be off without it.
 - Every match is reported, with the error that its segment leaves, to the nearest sample, and with the `status` that agrees with it.
-- A guest has a concern just when one of the five applies, and it's the first that does.
+- A guest has a concern just when one of the six applies, and it's the first that does.
 - A plan with no concern has a `drift_ppm` from -200 to 200, and no silence or skip of over a second in the middle of the track.
+- Jumps alone have a `window` and `placed`. Each is inside its window, and `placed` is true of where it is.
+- If a guest has `quiet` and no concern, no speech is cut in the middle of the track, and no silence there interrupts speech except on a splice.
 
-The layout also does what Python proposes, as far as those rules allow ([src/layout.stet](src/layout.stet)). Here, a sample is one at the lower of the two rates.
+Python never sees the lists. Given the same answer from it:
+
+- The windows are those that the plan without the lists calls for.
+- The lists add and remove no segment, and put out of step no match that's in step without them. They leave `drift_ppm` alone, and the silences and skips at the ends.
+
+The layout also does what Python proposes, as far as those rules allow ([src/layout.stet](src/layout.stet)). The first of these holds of every plan, and the rest are about the layout before the lists move any jump. Here, a sample is one at the lower of the two rates.
 
 - Both ends of every stretch are within half a sample of where the proposed rate, and one of the proposed offsets, put them.
 - Before the first proposed jump, all the audio that falls inside the track is played, if it lasts for a sample or more.
@@ -83,21 +118,22 @@ The layout also does what Python proposes, as far as those rules allow ([src/lay
 
 And of the command:
 
-- An episode that's been read from JSON is accepted, unchanged, if and only if the guests' names differ and each guest has matches, all inside both recordings.
+- An episode that's been read from JSON is accepted, unchanged, if and only if the guests' names differ and each guest has matches, all inside both recordings, and their quiet spans and splices are inside their own.
 - The tolerance is the one that you gave, rounded up at the host's sample rate. Python, the jumps, the statuses and the concerns all use it.
 - Once a plan has been written, standard output holds just its JSON. The exit code is 1 if any guest has a concern and 0 if none has.
 
 ## Where the proofs stop
 Nothing is proved about the Python, so the proofs don't say that a plan is a good one. It could miss a jump, or propose a wrong rate, or an offset that leaves out most of the recording. They also assume that the calls return, and that the JSON library is right.
 
-As the program runs, it checks that Python's numbers are in range. Outside the layout, some arithmetic and indexes are also only checked then. If one of those checks fails, or Python does, it stops with exit code 101.
+As the program runs, it checks that Python's numbers are in range. Outside the layout, some arithmetic and indexes are also only checked then, as is that the search for the jumps' places finds an answer. If one of those checks fails, or Python does, it stops with exit code 101.
 
 ## What's only tested
-- Finding the right drift and jumps, and where a jump goes between two matches.
+- Finding the right drift and jumps, and that a jump is halfway without the lists.
+- That a jump takes the best place in its window, that a dropout keeps its exact length, and that as few jumps as possible stay halfway. A slow model tries every place.
 - That one bad match, a short burst of them or noise doesn't cause a jump. The proof only says that three matches need it. Noise near the tolerance, or a clock that changes speed, still can cause one (see [Limits](#limits)).
 - That `drift_ppm` is the drift of the rate that was used.
 - Reading the input and the options, the JSON's field names, the warning for each concern, the error messages, and exit codes 2 and 3.
 
 The tests include made-up recordings whose drift and dropouts are known.
 
-A guest with 10,000 matches takes about a second, and one with 100,000 about twenty.
+A guest with 10,000 matches takes about a second, and one with 100,000 about twenty. The lists add little: even a million quiet spans take only a few seconds.
