@@ -65,8 +65,6 @@ pub fn lay_out(fit: Fit, end: Cursor, evidence: Evidence) -> Layout {
       _ = follow(edit draft, line, until)
     }
 
-    // This step only makes the proof quicker.
-    prove if are_in_order(fit.jumps) { takes_jump(draft.segments, fit, index, end, evidence) }
     lines.grow_to(draft.segments.size, line)
   }
 

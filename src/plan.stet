@@ -93,13 +93,13 @@ pub fn for_fit(fit: Fit, guest: Guest, host: Host, tolerance: Positive) -> Guest
   claim rules.has_due_concern_at(fit.rate, result, guest, host, tolerance)
 
   // What's written is the layout with its jumps placed, so the claims on both of those hold of it.
-  spec laid = lay_out(fit, guest, host, tolerance)
+  spec laid = halfway_layout(fit, guest, host, tolerance)
   spec due_windows = window.windows(laid.track)
   spec placed = placement.place_jumps(laid, due_windows, hints_of(guest))
   claim is_written(result, placed, due_windows, guest.matches)
   claim identical(result.drift_ppm, drift_ppm(fit.rate, nominal_rate(guest, host)))
 
-  halfway = lay_out(fit, guest, host, tolerance)
+  halfway = halfway_layout(fit, guest, host, tolerance)
   windows = window.windows(halfway.track)
   hints = hints_of(guest)
   track = placement.place_jumps(halfway, windows, hints)
@@ -133,11 +133,11 @@ pub proof fn lists_only_move_jumps(fit: Fit, guest: Guest, host: Host, tolerance
   }
 
   if for_fit(fit, without_lists, host, tolerance) returns halfway {
-    laid = lay_out(fit, without_lists, host, tolerance)
+    laid = halfway_layout(fit, without_lists, host, tolerance)
     windows = window.windows(laid.track)
     windows_keep_rules(halfway, laid.track, windows, guest.matches)
     if for_fit(fit, guest, host, tolerance) returns moved {
-      prove laid == lay_out(fit, guest, host, tolerance)
+      prove laid == halfway_layout(fit, guest, host, tolerance)
       track = placement.place_jumps(laid, windows, hints_of(guest))
       prove is_written(moved, track, windows, guest.matches)
       moves_keep_rules(halfway, moved, laid.track, track, windows, guest.matches)
@@ -149,7 +149,7 @@ fn nominal_rate(guest: Guest, host: Host) -> Rate {
   Rate { host: host.sample_rate, guest: guest.sample_rate }
 }
 
-fn lay_out(fit: Fit, guest: Guest, host: Host, tolerance: Positive) -> Layout {
+fn halfway_layout(fit: Fit, guest: Guest, host: Host, tolerance: Positive) -> Layout {
   // The claims on `for_fit` use this too, so it has a claim of its own.
   claim result == layout.lay_out(
     fit,
