@@ -1,7 +1,7 @@
 # Notes
 
 ## Open questions
-None.
+- Should `--allow-unsure-ends` let through a guest who also has a long jump, an odd drift or a jump in speech? Their `concern` is `unsure_end`, since that comes first, so the ticket says that they exit with 0. But rules 6 and 8 say that they don't, and the ticket doesn't name those rules. So for now such a guest still gets a warning and exit code 1.
 
 ## Rules that must always hold
 1. My corrected track is exactly as long as planned: its segments are whole samples, and they add up with no gap or overlap.
@@ -13,6 +13,8 @@ None.
 7. I get a concern just when one of the six applies, and it's the first that does.
 8. If I give `quiet`, a plan that exits with 0 cuts none of my speech in the middle of the track, and interrupts it only on a splice.
 9. The lists `quiet` and `splices` never add or remove a jump, move one out of its window, or put out of step a match that's in step without them.
+10. `--allow-unsure-ends` never changes the plan that's printed.
+11. With `--allow-unsure-ends`, if my `concern` is anything but `unsure_end`, I still get its warning and exit code 1.
 
 ## Other rules
 - The spec's "several" matches are three, at different places in the guest's recording.
@@ -34,3 +36,4 @@ None.
 - Whether a cut fits in a quiet span goes by the length that it would have there, after rounding.
 - A jump that rounding keeps from its best place stays halfway, and doesn't try the next best. As few jumps as possible are left that way. If either of two could move, the earlier one does.
 - A jump also stays halfway if rounding would leave nothing of it, or of the stretch before it.
+- With `--allow-unsure-ends`, a guest whose `concern` is `unsure_end` gets no warning and doesn't cause exit code 1, unless `long_jump`, `odd_drift` or `in_speech` applies too. Then they get the warning for the first of those, though the plan still says `unsure_end`.
