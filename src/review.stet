@@ -47,6 +47,17 @@ pub fn concern(
   proof order_is_ignored(counted, unordered, rate, tolerance)
   if has_lasting_error(counted, rate, tolerance) { return :lasting_error }
   if has_unsure_end(counted, rate, tolerance) { return :unsure_end }
+
+  correction_concern(segments, nominal, drift_ppm, knows_speech)
+}
+
+// The first of the concerns that are about the corrections themselves, whatever the matches say.
+pub fn correction_concern(
+  segments: [Correction],
+  nominal: Rate,
+  drift_ppm: F64,
+  knows_speech: Bool,
+) -> Concern? {
   if segments.any(each => is_long_jump(each, nominal)) { return :long_jump }
   if not (-max_drift_ppm <= drift_ppm <= max_drift_ppm) { return :odd_drift }
   if knows_speech and segments.any(each => each.placed == :halfway) { return :in_speech }
