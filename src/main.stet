@@ -1,4 +1,4 @@
-// driftplan [--tolerance TIME] [FILE]
+// driftplan [--tolerance TIME] [--allow-unsure-ends] [FILE]
 //
 // Reads an episode's matches as JSON, and writes a correction list for each guest as JSON.
 import cli
@@ -8,16 +8,20 @@ import system
 import ./episode
 import ./fitter { Positive }
 import ./plan
+import ./rules
 
 // Plans the resampling and silences that keep podcast guests in step with their host.
 data Options {
   file: cli.File?,             // the episode, as JSON (standard input if it's left out)
   tolerance: Tolerance = 5ms,  // how far off a good match may be
+  allows_unsure_ends: Bool,    // let through a guest whose only concern is unsure_end
 }
 
 type Tolerance = Duration where it > 0ms, "must be more than zero"
 
-Options is cli.Cli { file as "FILE", tolerance as "--tolerance TIME" }
+Options is cli.Cli {
+  file as "FILE", tolerance as "--tolerance TIME", allows_unsure_ends as "--allow-unsure-ends"
+}
 
 type Failure = bad_input(Text) | output_lost(Text)
 
@@ -46,11 +50,12 @@ fn run(options: Options) -> u8 {
       and any episode.read(_) returned read { read == given }
   }
 
-  // That plan is all that's printed, and the exit code is 1 just when some guest has a concern.
+  // That plan is all that's printed, with or without `--allow-unsure-ends`, and the exit code is 1
+  // just when some guest is due a warning.
   claim if succeeds {
-    any plan.for_episode(_, _) returned made {
+    any plan.for_episode(given, _) returned made {
       io.printed() == (json.pretty(json.encode(made)) + "\n").bytes
-        and result == if made.guests.any(guest => guest.concern is not none) { 1 } else { 0 }
+        and result == due_exit_code(made.guests, given, options.allows_unsure_ends)
     }
   }
 
@@ -64,19 +69,45 @@ fn run(options: Options) -> u8 {
     fail Failure.output_lost("the output is incomplete: {e}")
   }
 
-  warn_of_concerns(planned.guests)
+  warn_of_concerns(planned.guests, recordings, options.allows_unsure_ends)
 }
 
-// Returns the exit code.
-fn warn_of_concerns(guests: [plan.GuestPlan]) -> u8 {
-  claim result == if guests.any(guest => guest.concern is not none) { 1 } else { 0 }
-  claim report.calls.size == guests.count(guest => guest.concern is not none)
+spec fn due_exit_code(
+  plans: [plan.GuestPlan],
+  given: episode.Episode,
+  allows_unsure_ends: Bool,
+) -> Int {
+  is_held_up = any at in 0..plans.size { is_warned(plans, given, at, allows_unsure_ends) }
+  if is_held_up { 1 } else { 0 }
+}
+
+spec fn is_warned(
+  plans: [plan.GuestPlan],
+  given: episode.Episode,
+  at: Int,
+  allows_unsure_ends: Bool,
+) -> Bool {
+  0 <= at < min(plans.size, given.guests.size)
+    and rules.due_warning(plans[at], given.guests[at], given.host, allows_unsure_ends) is not none
+}
+
+// Returns the exit code. `plans` has one for each of the given guests.
+fn warn_of_concerns(
+  plans: [plan.GuestPlan],
+  given: episode.Episode,
+  allows_unsure_ends: Bool,
+) -> u8 {
+  proved require plans.size == given.guests.size
+  claim result == due_exit_code(plans, given, allows_unsure_ends)
+  claim report.calls.size
+    == range_list(0, plans.size).count(at => is_warned(plans, given, at, allows_unsure_ends))
 
   var exit_code: u8 = 0
-  for at, guest in guests {
-    invariant report.calls.size == guests[..at].count(each => each.concern is not none)
+  for at, guest in plans {
+    invariant report.calls.size
+      == range_list(0, at).count(each => is_warned(plans, given, each, allows_unsure_ends))
 
-    if guest.concern is some(concern) {
+    if plan.warning(guest, given.guests[at], given.host, allows_unsure_ends) is some(concern) {
       exit_code = report(1, "check the plan for {json.quote(guest.name)}: {concern.message}")
     }
   }

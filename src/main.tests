@@ -116,16 +116,19 @@ test "bad input is refused with 2, and no plan" with scenarios {
 
 test "lost output is reported with 3" with scenarios {
   with_tool(() => {
-    process = start_command("in")
+    process = start_command(each("in", "in --allow-unsure-ends"))
     process.close_output()
     expect process.wait_for_exit(1m) == 3
   })
 }
 
 // Runs the command on a host who recorded for ten minutes.
-fn run_episode(guests: [Guest]) -> CommandResult {
-  host = Host { sample_rate: 48_000, samples: 28_800_000 }
-  run_command("", input: json.encode(Episode { host, guests }))
+fn run_episode(guests: [Guest], args: Str = "") -> CommandResult {
+  run_command(args, input: ten_minute_json(guests))
+}
+
+fn ten_minute_json(guests: [Guest]) -> Text {
+  json.encode(Episode { host: Host { sample_rate: 48_000, samples: 28_800_000 }, guests })
 }
 
 // So does this guest. The matches are given as (host, guest).
@@ -607,5 +610,217 @@ test "each jump moves in its own window, and a bad match that one passes gets a 
         errors: zeros(4) + [-42_000] + zeros(8),
       },
     ]
+  })
+}
+
+// Runs the command with `--allow-unsure-ends`, and checks that it prints the same plan without.
+fn run_allowing_ends(guests: [Guest]) -> CommandResult {
+  output = run_episode(guests, "--allow-unsure-ends")
+  expect output.stdout == run_episode(guests).stdout
+  output
+}
+
+// The last two of this guest's ten matches are off together.
+fn with_unsure_end(name: Str) -> Guest { ten_minutes(name, spaced(zeros(8) + [9600, 9600])) }
+
+fn unsure_end_plan() -> Summary {
+  Summary {
+    concern: "unsure_end",
+    segments: "drift 28800000>28800000",
+    errors: zeros(8) + [-9600, -9600],
+  }
+}
+
+fn warning_for(name: Str, advice: Str) -> Text {
+  "driftplan: check the plan for \"{name}\": {advice}\n"
+}
+
+const jump_advice = "listen where it inserts or cuts over a second in the middle of the track"
+
+test "an unsure end is let through only with the option, and stays in the plan" with scenarios {
+  with_tool(() => {
+    allowed = run_allowing_ends([with_unsure_end("ann")])
+    expect allowed.exit_code == 0 and allowed.stderr == ""
+    expect summaries(allowed) == [unsure_end_plan()]
+
+    held = run_episode([with_unsure_end("ann")])
+    expect held.exit_code == 1
+    expect held.stderr == warning_for(
+      "ann",
+      "listen to the ends, since the first or last two matches are off together",
+    )
+  })
+}
+
+test "the option covers every guest, and both ends" with scenarios {
+  with_tool(() => {
+    output = run_allowing_ends([
+      ten_minutes("ann", spaced([20_000_000, 20_000_000] + zeros(8))),
+      ten_minutes("bob", spaced(zeros(4))),
+      with_unsure_end("cat"),
+      ten_minutes(
+        "dan",
+        spaced([20_000_000, 20_000_000] + zeros(12) + [-4800, -4800], (1_000_000, 1_000_000)),
+      ),
+    ])
+
+    expect output.exit_code == 0 and output.stderr == ""
+    segments = "drift 28800000>28800000"
+    expect summaries(output) == [
+      Summary { concern: "unsure_end", segments, errors: [-20_000_000, -20_000_000] + zeros(8) },
+      Summary { segments, errors: zeros(4) },
+      unsure_end_plan(),
+      Summary {
+        concern: "unsure_end",
+        segments,
+        errors: [-20_000_000, -20_000_000] + zeros(12) + [4800, 4800],
+      },
+    ]
+  })
+}
+
+test "an unsure end is let through beside a jump in a quiet span" with scenarios {
+  with_tool(() => {
+    pairs = spaced(zeros(4) + List.filled(4, 12_000) + [21_600, 21_600])
+    output = run_allowing_ends([
+      Guest { ..ten_minutes("ann", pairs), quiet: quiet_spans([(8_500_000, 8_600_000)]) },
+    ])
+    expect output.exit_code == 0 and output.stderr == ""
+    expect jumps(output) == ["dropout 8600000..8600000 in 8000001..10000000 quiet"]
+    expect summaries(output) == [
+      Summary {
+        ..unsure_end_plan(),
+        segments: "drift 8600000>8600000, dropout 0>12000, drift 20188000>20188000, after_host 12000>0",
+      },
+    ]
+  })
+}
+
+test "another guest's concern still holds the episode up, before or after an unsure end"
+    with scenarios {
+  with_tool(() => {
+    guests = [with_unsure_end("ann"), ten_minutes("bob", spaced(zeros(4) + List.filled(4, 96_000)))]
+    output = run_allowing_ends(guests)
+    expect output.exit_code == 1 and output.stderr == warning_for("bob", jump_advice)
+    expect summaries(output) == [
+      unsure_end_plan(),
+      Summary {
+        concern: "long_jump",
+        segments: "drift 9000000>9000000, dropout 0>96000, drift 19704000>19704000, after_host 96000>0",
+        errors: zeros(8),
+      },
+    ]
+
+    swapped = run_allowing_ends(guests.reversed())
+    expect swapped.exit_code == 1 and swapped.stderr == output.stderr
+  })
+}
+
+// Ann's and Bob's last two matches are off together too.
+test "the option changes nothing for the other five concerns" with scenarios {
+  with_tool(() => {
+    (guest, concern) = each(
+      (ten_minutes("ann", spaced(zeros(5) + [9600, 9600])), "poor_fit"),
+      (
+        ten_minutes(
+          "bob",
+          spaced(
+            zeros(9) + [-9600, -9600, -9600] + zeros(9) + [9600, 9600],
+            (1_000_000, 1_000_000),
+          ),
+        ),
+        "lasting_error",
+      ),
+      (with_jump("cat", dropout: 48_001), "long_jump"),
+      (with_drift("dan", 2001), "odd_drift"),
+      (with_lists("eve", 12_000, []), "in_speech"),
+    )
+
+    output = run_episode([guest], "--allow-unsure-ends")
+    expect output == run_episode([guest])
+    expect output.exit_code == 1 and output.stderr.contains(guest.name)
+    expect summaries(output)[0].concern == concern
+  })
+}
+
+// Adds two matches after the guest's last, which the host has later by 9,600 samples.
+fn and_unsure_end(guest: Guest, step: (Size, Size) = (2_400_000, 2_205_000)) -> Guest {
+  last = guest.matches[guest.matches.size - 1]
+  more = spaced([9600, 9600], step)
+    .map(pair => Match { host: last.host + pair.0, guest: last.guest + pair.1 })
+  Guest { ..guest, matches: guest.matches + more }
+}
+
+test "an unsure end doesn't let through a long jump that it hides" with scenarios {
+  with_tool(() => {
+    output = run_allowing_ends([
+      and_unsure_end(with_jump("ann", dropout: 48_000)),
+      and_unsure_end(with_jump("bob", dropout: 48_001)),
+      and_unsure_end(with_jump("cat", host_gap: 44_100)),
+      and_unsure_end(with_jump("dan", host_gap: 44_101)),
+    ])
+
+    expect summaries(output).all(each => each.concern == "unsure_end")
+    expect output.exit_code == 1
+    expect output.stderr == warning_for("bob", jump_advice) + warning_for("dan", jump_advice)
+  })
+}
+
+test "an unsure end doesn't let through an odd drift that it hides" with scenarios {
+  with_tool(() => {
+    step: (Size, Size) = (2_000_000, each(2_000_400, 2_000_401, 1_999_600, 1_999_599))
+    output = run_allowing_ends([ten_minutes("ann", spaced(zeros(8) + [9600, 9600], step))])
+    expect summaries(output)[0].concern == "unsure_end"
+    if step.1 is 2_000_400 | 1_999_600 {
+      expect output.exit_code == 0 and output.stderr == ""
+    } else {
+      expect output.exit_code == 1
+      expect output.stderr == warning_for(
+        "ann",
+        "the drift is over 200 ppm, so look for lost audio or a wrong sample rate",
+      )
+    }
+  })
+}
+
+test "an unsure end doesn't let through a jump in speech that it hides" with scenarios {
+  with_tool(() => {
+    output = run_allowing_ends([
+      Guest { ..and_unsure_end(with_jump("ann", dropout: 4800)), quiet: [] },
+      Guest { ..and_unsure_end(with_jump("bob", dropout: 4800)), quiet: [], splices: [7_000_000] },
+      and_unsure_end(with_jump("cat", host_gap: 4410)),
+      Guest { ..and_unsure_end(with_jump("dan", host_gap: 4410)), quiet: quiet_spans([(0, 9)]) },
+    ])
+
+    expect summaries(output).all(each => each.concern == "unsure_end")
+    expect output.exit_code == 1
+    advice = "listen to the jumps that are placed halfway, since they fall in speech"
+    expect output.stderr == warning_for("ann", advice) + warning_for("dan", advice)
+  })
+}
+
+test "the option may come before or after the file and the tolerance" with scenarios {
+  with_tool(() => {
+    scenarios.write_file("show.json", ten_minute_json([with_unsure_end("ann")]))
+    output = run_command(
+      each(
+        "--allow-unsure-ends show.json --tolerance 10ms",
+        "show.json --allow-unsure-ends --tolerance 10ms",
+        "--tolerance 10ms show.json --allow-unsure-ends",
+      )
+    )
+
+    expect output == CommandResult { stdout: run_command("show.json --tolerance 10ms").stdout }
+    expect output.stdout.contains(`"tolerance_samples": 480,`)
+    expect summaries(output) == [unsure_end_plan()]
+  })
+}
+
+test "the option is in the help, takes no value and doesn't excuse bad input" with scenarios {
+  with_tool(() => {
+    expect run_command("--help").stdout.contains("--allow-unsure-ends")
+    expect run_command("in --allow-unsure-ends=yes").exit_code == 2
+    expect run_allowing_ends([Guest { ..with_unsure_end("ann"), splices: [28_800_000] }])
+      == refused(`"guests[0].splices[0]": is past the end of the guest's recording`)
   })
 }

@@ -145,6 +145,17 @@ pub proof fn lists_only_move_jumps(fit: Fit, guest: Guest, host: Host, tolerance
   }
 }
 
+// The concern to warn of, if the guest's plan holds the episode up.
+pub fn warning(plan: GuestPlan, guest: Guest, host: Host, allows_unsure_ends: Bool) -> Concern? {
+  claim result == rules.due_warning(plan, guest, host, allows_unsure_ends)
+
+  if not (allows_unsure_ends and plan.concern == :unsure_end) { return plan.concern }
+
+  // A plan names only its first concern, so the unsure end may hide one that no trimming removes.
+  knows_speech = guest.quiet is not none
+  review.correction_concern(plan.segments, nominal_rate(guest, host), plan.drift_ppm, knows_speech)
+}
+
 fn nominal_rate(guest: Guest, host: Host) -> Rate {
   Rate { host: host.sample_rate, guest: guest.sample_rate }
 }

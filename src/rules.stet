@@ -273,7 +273,19 @@ pub spec fn due_concern(
     :lasting_error
   } else if has_unsure_end(in_step + missed, fitted, tolerance) {
     :unsure_end
-  } else if segments.any(each => each.reason == :dropout and each.output_samples > nominal.host)
+  } else {
+    due_correction_concern(segments, nominal, drift_ppm, knows_speech)
+  }
+}
+
+// The first that applies of the concerns that come after `unsure_end`.
+spec fn due_correction_concern(
+  segments: [Correction],
+  nominal: Rate,
+  drift_ppm: F64,
+  knows_speech: Bool,
+) -> Concern? {
+  if segments.any(each => each.reason == :dropout and each.output_samples > nominal.host)
       or segments.any(each => each.reason == :host_gap and each.guest_samples > nominal.guest) {
     :long_jump
   } else if not (-200.0 <= drift_ppm <= 200.0) {
@@ -282,6 +294,22 @@ pub spec fn due_concern(
     :in_speech
   } else {
     none
+  }
+}
+
+// A guest is warned of their concern. An unsure end that's allowed gives way to the next that
+// applies.
+pub spec fn due_warning(
+  plan: GuestPlan,
+  guest: Guest,
+  host: Host,
+  allows_unsure_ends: Bool,
+) -> Concern? {
+  if allows_unsure_ends and plan.concern == :unsure_end {
+    nominal = Rate { host: host.sample_rate, guest: guest.sample_rate }
+    due_correction_concern(plan.segments, nominal, plan.drift_ppm, guest.quiet is not none)
+  } else {
+    plan.concern
   }
 }
 
