@@ -59,6 +59,18 @@ fn run(options: Options) -> u8 {
     }
   }
 
+  // With any options, exit code 0 means no long jump, no odd drift and no jump in speech. Nor does
+  // any guest have a concern, other than an unsure end that the user allowed.
+  claim if succeeds and result == 0 {
+    every plan.for_episode(given, _) returned made {
+      every i, guest in given.guests {
+        rules.is_safe_unheard(made.guests[i], guest, given.host)
+          and (made.guests[i].concern is none
+            or (options.allows_unsure_ends and made.guests[i].concern == :unsure_end))
+      }
+    }
+  }
+
   input = read_input(options.file) catch e { fail Failure.bad_input("{e}") }
   recordings = episode.read(input) catch e { fail Failure.bad_input(e.message) }
   tolerance = in_samples(options.tolerance, recordings.host.sample_rate)

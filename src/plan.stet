@@ -156,6 +156,20 @@ pub fn warning(plan: GuestPlan, guest: Guest, host: Host, allows_unsure_ends: Bo
   review.correction_concern(plan.segments, nominal_rate(guest, host), plan.drift_ppm, knows_speech)
 }
 
+// An unsure end that's allowed gets through just when the plan is safe to apply unheard.
+pub proof fn only_safe_ends_pass(plan: GuestPlan, guest: Guest, host: Host, tolerance: Positive) {
+  require rules.is_plan_for(plan, guest, host, tolerance) and plan.concern == :unsure_end
+  claim (rules.due_warning(plan, guest, host, true) is none)
+    == rules.is_safe_unheard(plan, guest, host)
+
+  // So a jump that doesn't end with the track is in the middle of it.
+  prove every i, each in plan.segments {
+    each.output_start + each.output_samples <= host.samples
+  } by {
+    ends_inside_track(plan.segments, i, guest, host)
+  }
+}
+
 fn nominal_rate(guest: Guest, host: Host) -> Rate {
   Rate { host: host.sample_rate, guest: guest.sample_rate }
 }

@@ -21,6 +21,11 @@ pub spec fn is_plan_for(plan: GuestPlan, guest: Guest, host: Host, tolerance: In
     and (plan.concern is not none or spares_speech(plan, guest, host))
 }
 
+// What exit code 0 promises of a plan, with any options.
+pub spec fn is_safe_unheard(plan: GuestPlan, guest: Guest, host: Host) -> Bool {
+  needs_no_listener(plan, guest, host) and spares_speech(plan, guest, host)
+}
+
 // Whatever it's called, no skip in the middle of the track takes a sample of speech, and no silence
 // comes between two of them except on a splice.
 spec fn spares_speech(plan: GuestPlan, guest: Guest, host: Host) -> Bool {
@@ -116,7 +121,7 @@ pub spec fn only_moves_jumps(halfway: GuestPlan, moved: GuestPlan) -> Bool {
     }
 }
 
-// A plan with no concern is applied unheard. So its drift is within 200 ppm, and whatever its
+// A plan with no warning is applied unheard. So its drift is within 200 ppm, and whatever its
 // reason, no silence or skip in the middle of the track lasts over a second.
 spec fn needs_no_listener(plan: GuestPlan, guest: Guest, host: Host) -> Bool {
   -200.0 <= plan.drift_ppm <= 200.0 and every gap in plan.segments {
