@@ -42,7 +42,7 @@ In the example, Ann's clock is 100 ppm fast, her third match is wrong, and she l
 | resample | drift | 11747000 | 12784572 |
 | silence | early_end | 0 | 69012 |
 
-It exits with 0 for a plan, 1 for a plan with a concern, 2 for bad input and 3 if the output couldn't be written.
+It exits with 0 for a plan, 1 for a plan with a warning, 2 for bad input and 3 if the output couldn't be written.
 
 ## Where a jump goes
 A jump is a `dropout` or a `host_gap`. The matches only show that it lies between two of them, so without the lists it goes halfway. Its segment has two more fields:
@@ -66,7 +66,7 @@ Her dropout's window is from 13230001 to 15876000, and its silence goes here:
 The lists only move jumps. A dropout keeps its length, and a cut does but for rounding. Errors, statuses and concerns are those of the moved plan. If rounding would leave a jump unconfirmed, or put a match out of step, then some jumps stay halfway, though as few as possible.
 
 ## Concerns
-A guest has one `concern` at most, which is the first of these that applies. Each gives a warning on standard error, and exit code 1.
+A guest has one `concern` at most, which is the first of these that applies. Each gives a warning on standard error, and exit code 1, unless it's an unsure end that you [allow](#shows-with-trimmed-ends).
 
 | `concern` | What it means |
 |-|-|
@@ -79,6 +79,17 @@ A guest has one `concern` at most, which is the first of these that applies. Eac
 
 A match is missed if it's `off` or `skipped`. Matches are taken in the order of the guest's recording, and a repeat counts once. One that's skipped within the tolerance of the cut, in both recordings, isn't counted at all.
 
+## Shows with trimmed ends
+Use `--allow-unsure-ends` when the editor will trim away the chat before and after the show, so that nobody needs to listen to it first.
+
+    tmp/driftplan --allow-unsure-ends example.json
+
+A guest whose only concern is `unsure_end` then gets no warning, and doesn't cause exit code 1. That goes for every guest, and both ends of each track. The plan is printed just as it is without the option, so it still says `unsure_end`, and the two matches keep their errors and statuses.
+
+Any other concern still gives its warning and exit code 1. That includes a `long_jump`, an `odd_drift` or an `in_speech` that the plan doesn't name because `unsure_end` comes first, since trimming won't remove those. The warning is then for the first of them.
+
+The program isn't told how much will be trimmed. So where matches are far apart, the end that's out of step may reach into the show.
+
 ## Limits
 These can all give a wrong plan that exits with 0:
 
@@ -86,6 +97,7 @@ These can all give a wrong plan that exits with 0:
 - A dropout that passes for drift within 200 ppm, as one between tight clusters of matches can.
 - A dropout beyond which there's only a single match, toward either end. That looks like one bad match, so that end stays out of step.
 - A quiet place, or one of several splices, is a guess at where the audio was lost. Speech between it and the real loss stays out of step.
+- With `--allow-unsure-ends`, an end that's out of step for longer than what's trimmed.
 
 Noise near the tolerance, or a clock that wanders by about as much, can cause false jumps. With twenty matches or fewer, such noise gives one in a few plans out of a hundred, and such a clock often does. The remedy for both is a wider `--tolerance`.
 
@@ -120,7 +132,9 @@ And of the command:
 
 - An episode that's been read from JSON is accepted, unchanged, if and only if the guests' names differ and each guest has matches, all inside both recordings, and their quiet spans and splices are inside their own.
 - The tolerance is the one that you gave, rounded up at the host's sample rate. Python, the jumps, the statuses and the concerns all use it.
-- Once a plan has been written, standard output holds just its JSON. The exit code is 1 if any guest has a concern and 0 if none has.
+- Once a plan has been written, standard output holds just its JSON. `--allow-unsure-ends` has no part in making it.
+- The exit code is then 1 if any guest is due a warning, and 0 if none is. There are as many warnings as such guests. A guest is due one just when they have a concern, except with `--allow-unsure-ends` where `unsure_end` is the only one that applies.
+- With or without that option, exit code 0 means that every `drift_ppm` is from -200 to 200, and that no silence or skip in the middle of a track lasts over a second. For a guest with `quiet`, none of those cuts speech, or interrupts it except on a splice. With the option, an `unsure_end` gets a warning only if the guest's plan breaks one of these.
 
 ## Where the proofs stop
 Nothing is proved about the Python, so the proofs don't say that a plan is a good one. It could miss a jump, or propose a wrong rate, or an offset that leaves out most of the recording. They also assume that the calls return, and that the JSON library is right.
