@@ -102,27 +102,28 @@ These can all give a wrong plan that exits with 0:
 Noise near the tolerance, or a clock that wanders by about as much, can cause false jumps. With twenty matches or fewer, such noise gives one in a few plans out of a hundred, and such a clock often does. The remedy for both is a wider `--tolerance`.
 
 ## What's proved
-Python proposes a rate and jumps, and Stet lays out the samples and decides which jumps stand. Whatever Python proposes, these hold of every plan that's printed. [src/rules.stet](src/rules.stet) states them in the plan's own fields.
+Python proposes a rate and jumps, and Stet lays out the samples and decides which jumps stand. The proofs show that a plan keeps the rules below, and not that its drift and jumps are the true ones. Here, a stretch is a `resample` segment, and speech is whatever `quiet` doesn't list.
+
+Whatever Python proposes, these hold of every plan that's printed. [src/rules.stet](src/rules.stet) states them in the plan's own fields.
 
 - Each guest gets their own plan, in the order given.
 - The segments are whole samples, and add up to exactly the host's length. Each starts where the one before it ends, in both the recording and the track.
 - Every recorded sample is in exactly one segment, to be resampled or skipped, and in the order that it was recorded.
 - Each segment's `action` is what its lengths call for, and its `reason` suits that action and its place in the track.
-- A silence or a skip comes in the middle of the track only if three matches, at different places in the stretch after it, are in step with it and would be off without it.
+- A silence or a skip comes in the middle of the track only if three matches, at different places in the stretch after it, are in step with it and would be off without it. That's judged at the proposed rate, so a wrong rate can make a false jump pass.
 - Every match is reported, with the error that its segment leaves, to the nearest sample, and with the `status` that agrees with it.
 - A guest has a concern just when one of the six applies, and it's the first that does.
 - A plan with no concern has a `drift_ppm` from -200 to 200, and no silence or skip of over a second in the middle of the track.
-- Jumps alone have a `window` and `placed`. Each is inside its window, and `placed` is true of where it is.
+- Jumps alone have a `window` and `placed`. Each is inside its window, and is where `placed` says.
 - If a guest has `quiet` and no concern, no speech is cut in the middle of the track, and no silence there interrupts speech except on a splice.
 
-Python never sees the lists. Given the same answer from it:
+Python never sees `quiet` or `splices`. Given the same answer from it:
 
 - The windows are those that the plan without the lists calls for.
 - The lists add and remove no segment, and put out of step no match that's in step without them. They leave `drift_ppm` alone, and the silences and skips at the ends.
 
-The layout also does what Python proposes, as far as those rules allow ([src/layout.stet](src/layout.stet)). The first of these holds of every plan, and the rest are about the layout before the lists move any jump. Here, a sample is one at the lower of the two rates.
+The plan also follows Python's proposal ([src/layout.stet](src/layout.stet)). Every stretch starts and ends within half a sample of where the proposed rate and one of the proposed offsets put it. A sample here is one at the lower of the two sample rates. And before the lists move any jump:
 
-- Both ends of every stretch are within half a sample of where the proposed rate, and one of the proposed offsets, put them.
 - Before the first proposed jump, all the audio that falls inside the track is played, if it lasts for a sample or more.
 - Once the audio has begun, it doesn't end until the recording runs out or the track is full, to within a sample.
 - If the jumps are proposed in order, and the audio plays up to one that the matches confirm, then that jump is made.
@@ -130,23 +131,25 @@ The layout also does what Python proposes, as far as those rules allow ([src/lay
 
 And of the command:
 
-- An episode that's been read from JSON is accepted, unchanged, if and only if the guests' names differ and each guest has matches, all inside both recordings, and their quiet spans and splices are inside their own.
+- Once its JSON is read, an episode passes the input check, unchanged, just when the guests' names differ, each guest has a match, and every match, quiet span and splice is inside its recording. That every such episode then gets a plan is only tested.
 - The tolerance is the one that you gave, rounded up at the host's sample rate. Python, the jumps, the statuses and the concerns all use it.
 - Once a plan has been written, standard output holds just its JSON. `--allow-unsure-ends` has no part in making it.
-- The exit code is then 1 if any guest is due a warning, and 0 if none is. There are as many warnings as such guests. A guest is due one just when they have a concern, except with `--allow-unsure-ends` where `unsure_end` is the only one that applies.
-- With or without that option, exit code 0 means that every `drift_ppm` is from -200 to 200, and that no silence or skip in the middle of a track lasts over a second. For a guest with `quiet`, none of those cuts speech, or interrupts it except on a splice. With the option, an `unsure_end` gets a warning only if the guest's plan breaks one of these.
+- The exit code is then 1 if any guest is due a warning, and 0 if none is. A guest is due one if they have a concern, unless you gave `--allow-unsure-ends` and `unsure_end` is the only one that applies.
+- With or without that option, a plan that exits with 0 has every `drift_ppm` from -200 to 200, and no silence or skip of over a second in the middle of a track. For a guest with `quiet`, no jump cuts speech, or interrupts it except on a splice.
+- With the option, a guest whose `concern` is `unsure_end` is due a warning only if their plan breaks the rule just above.
 
 ## Where the proofs stop
-Nothing is proved about the Python, so the proofs don't say that a plan is a good one. It could miss a jump, or propose a wrong rate, or an offset that leaves out most of the recording. They also assume that the calls return, and that the JSON library is right.
+Nothing is proved about the Python. It could miss a jump, or propose a false one, a wrong rate, or an offset that leaves out most of the recording. Silences and skips at the ends of a track can be any length, and can drop speech, without a warning. The proofs also assume that the calls return, and that the JSON library is right.
 
 As the program runs, it checks that Python's numbers are in range. Outside the layout, some arithmetic and indexes are also only checked then, as is that the search for the jumps' places finds an answer. If one of those checks fails, or Python does, it stops with exit code 101.
 
 ## What's only tested
 - Finding the right drift and jumps, and that a jump is halfway without the lists.
 - That a jump takes the best place in its window, that a dropout keeps its exact length, and that as few jumps as possible stay halfway. A slow model tries every place.
-- That one bad match, a short burst of them or noise doesn't cause a jump. The proof only says that three matches need it. Noise near the tolerance, or a clock that changes speed, still can cause one (see [Limits](#limits)).
-- That `drift_ppm` is the drift of the rate that was used.
-- Reading the input and the options, the JSON's field names, the warning for each concern, the error messages, and exit codes 2 and 3.
+- That one bad match, a short burst of them or noise doesn't cause a jump. The proof only says that three matches need it. Noise near the tolerance, or a clock that changes speed, still can cause one (see [Limits](#limits)). So can one bad match, rarely, where matches come in clusters. That's a known bug, in [REVIEWS.md](REVIEWS.md).
+- That `drift_ppm` is the drift of the rate that was used. The proved limit of 200 is on the printed number.
+- That each warning reaches standard error, and names the right guest and concern.
+- Reading the input and the options, the JSON's field names, the error messages, and exit codes 2 and 3.
 
 The tests include made-up recordings whose drift and dropouts are known.
 
