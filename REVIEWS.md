@@ -37,3 +37,42 @@ These follow the rules as written, but could hurt a user. The first five exit wi
 - 24,000 guests with `quiet` and `splices`, and with tiny or extreme lengths, rates and tolerances. None caused a panic. `--allow-unsure-ends` never changed a plan, or dropped the warning for another concern.
 - Input that's empty, cut short, given twice, deeply nested or the program's own output. Also a byte order mark, repeated fields, fractions, odd names, a link, a pipe, odd options, and output that's full or closed.
 - Size, with four runs at once: 100,000 matches took 10 to 45 s, whether clean, random, noisy or with 25,000 jumps. 500,000 took 87 s, and 5,000 small guests took 4 s.
+
+## 2027-01-07, second review, of commit db1b88e
+The code is the same as in the review above, so its bug and gaps stand. One more bug was found. As there, everything was seen in the built program, at 48,000 Hz and a tolerance of 5ms unless it says otherwise.
+
+### Bug: short bursts of bad matches that are close together cause a silence and a cut, with exit code 0
+The guest starts 2 s late, has no drift and loses nothing. There's a match every minute for an hour. In the pattern, `.` is an exact match, `x` has a `host` that's 0.5 s late, and `y` one that's 0.3 s early. The matches after the pattern are exact. This prints the input:
+
+    python3 - ....................xxyx..xxxxx..xxxxx <<'END'
+    import json, sys
+    late = {".": 0, "x": 24000, "y": -14400}
+    matches = [{"guest": g, "host": g + 96000 + late[mark]}
+               for mark, g in zip(sys.argv[1].ljust(60, "."), range(1440000, 172800000, 2880000))]
+    print(json.dumps({"host": {"sample_rate": 48000, "samples": 172896000}, "guests": [
+        {"name": "a", "sample_rate": 48000, "samples": 172800000, "matches": matches}]}))
+    END
+
+**The right answer** has no jump, 14 matches `off`, and a `lasting_error` with exit code 1. NOTES.md says that a jump that's undone within nine matches is taken for bad matches, unless they're as many as those on both sides together, and that two agreeing matches undo one. Here each burst has five matches at most, and two exact ones or more follow it. The two bursts of five have 22 and 24 exact matches before them, and 24 and 22 after. The program gives no jump if any one of the three bursts is corrected, or if there are three exact matches between the last two.
+
+**What it did:** it put in a `dropout` of 24000 samples at 74880000, and cut 24000 samples of the guest's audio as a `host_gap` at 109428000. So minutes 26 to 38 are half a second late. It called ten bad matches `in_step`, and the exact 32nd and 33rd `off`. There was no concern, and it exited with 0.
+
+Near the start, two bursts are enough. `....xxxxxx..xxxx` gives the same silence and cut, at 11520000 and 46068000, with exit code 0. Either burst alone gives no jump, and exit code 1.
+
+README.md's Limits allow that a few bad matches that agree can cause a false jump, but NOTES.md rules it out for bursts this short. In 16,000 made-up guests with up to three such bursts, 51 got a false jump, and 25 of those had no concern. The ten that were looked at all had just two good matches between two bursts.
+
+### More gaps for the owner to decide
+These follow the rules as written, but could hurt a user. README.md's Limits don't name the first three.
+
+1. **Should one bad match at a host gap cost a whole side of it?** A guest has a match every 10 s, and the host lacks the guest's audio from 1200 s to 1230 s. The 357 exact matches give the true plan. Add `{"host": 59088000, "guest": 58992000}`, which is inside the gap but has the offset from before it. Now there's no `host_gap`, the first 28 s are skipped, and the first 20 minutes are 30 s out of step. With four matches a second and a gap of 0.5 s, one such match put 4,800 good ones off. Both give `poor_fit`, but no usable plan. It follows the rule in NOTES.md on groups that are out of order.
+2. **Should drift from matches that cover little of the show give a warning?** An hour's only two matches are at 10 s and 20 s, and the second is 1 ms off. With no drift both would be in step. The plan has -99.99 ppm, so it ends 0.36 s late, and it exits with 0.
+3. **Does the pipeline round its matches to frames?** If so, plain drift can become jumps. A guest has 20 ppm of drift, no loss, and a match every 10 s whose offset is rounded to 256 samples. Each is within 2.7 ms of the truth. The plan has no drift and 13 cuts of 256 samples, and exits with 0. A tolerance of a whole frame or more gave no jump: 10ms here, and 11ms for frames of 512.
+4. **Two more cases of the earlier gap 2,** a false cut with exit code 0 and no bad match:
+   - It needs no clusters. Take an exact match every minute for an hour, and a loss of 512 samples before the ninth and every third one after it. The plan has none of the 18 dropouts, -59 ppm of false drift, and a cut of 682 samples.
+   - It isn't only with few matches. A guest with 154, which come in spells of talk and are each within 2 ms, got a false cut of 35 ms. Of 8,000 such guests, 4 got one.
+
+### What else was tried, without finding another bug
+- About 160,000 more guests with known answers. These were all right: up to 360 matches spaced evenly or at random with up to five dropouts, dropouts mixed with host gaps, and dropouts of up to 15 minutes. So were rates from 8,000 to 192,000 Hz, a wrongly stated rate, shuffled and repeated matches, a clock that wanders by 2 ms, and tolerances of 0.2ms and 50ms. Wrong plans came from scattered bad matches (33 in 3,000, with one match in eight bad), from a dropout every few matches, and from a clock that wanders further.
+- One bad match among 5 to 14, spaced evenly or at random, caused no jump in 60,000 guests who lost nothing. With one real dropout as well, 2 in 40,000 got a false cut, which looks like the earlier bug.
+- Running it through a link, from the PATH, with no environment, with standard input or error closed, with a bad `PYTHONPATH` or `PYTHONHOME`, and in a folder that has its own `statistics.py` or `fitter.py`. Also 14 ways to write `--tolerance`, no guests, and long or odd names in a warning. Without its .foreign folder it says what's missing, but exits with 2, the code for bad input.
+- 100,000 matches with 12,499 dropouts or cuts, and 600,000 quiet spans to place them in, took 8 s.
