@@ -824,3 +824,89 @@ test "the option is in the help, takes no value and doesn't excuse bad input" wi
       == refused(`"guests[0].splices[0]": is past the end of the guest's recording`)
   })
 }
+
+// A guest who started two seconds late and recorded for an hour. The matches are evenly spread, and
+// the host has each later by one of `shifts`.
+fn an_hour(name: Str, shifts: [Int]) -> Guest {
+  step = 172_800_000 / shifts.size
+  matches = List.filled_by(shifts.size, i => {
+    guest = i * step + step / 2
+    Match { host: guest + 96_000 + shifts[i], guest }
+  })
+
+  Guest { name, sample_rate: 48_000, samples: 172_800_000, matches }
+}
+
+fn run_show(guests: [Guest], args: Str = "", host_samples: Size = 172_896_000) -> CommandResult {
+  host = Host { sample_rate: 48_000, samples: host_samples }
+  run_command(args, input: json.encode(Episode { host, guests }))
+}
+
+// The plan that plays such a guest's hour straight through.
+fn without_jumps(shifts: [Int], concern: Str = "") -> Summary {
+  Summary {
+    concern,
+    segments: "late_start 0>96000, drift 172800000>172800000",
+    errors: shifts.map(shift => -shift),
+  }
+}
+
+test "three missed matches at an end or around a jump get a warning, even if they disagree"
+    with scenarios {
+  with_tool(() => {
+    at_end = zeros(16) + [48_000, 96_000, 96_000, 192_000]
+    at_start = [192_000, 48_000, 96_000] + zeros(12)
+    output = run_show([
+      an_hour("ann", at_end),
+      an_hour("bob", at_start),
+      an_hour("cat", zeros(6) + [4800, 9600, 14_400] + List.filled(6, 24_000)),
+    ])
+
+    expect output.exit_code == 1 and output.stderr.contains("cat")
+    expect jumps(output) == ["", "", "dropout 86400000..86400000 in 63360001..109440000 halfway"]
+    expect summaries(output) == [
+      without_jumps(at_end, "lasting_error"),
+      without_jumps(at_start, "lasting_error"),
+      Summary {
+        concern: "lasting_error",
+        segments: "late_start 0>96000, drift 86400000>86400000, dropout 0>24000, "
+          + "drift 86376000>86376000, after_host 24000>0",
+        errors: zeros(6) + [-4800, -9600, 9600] + zeros(6),
+      },
+    ]
+  })
+}
+
+test "missed matches that disagree pass inside one stretch, or if there are only two"
+    with scenarios {
+  with_tool(() => {
+    inside = zeros(6) + [4800, 9600, 14_400] + zeros(6)
+    at_end = zeros(13) + [48_000, 96_000]
+    output = run_show([
+      an_hour("ann", inside),
+      an_hour("bob", at_end),
+      an_hour("cat", zeros(6) + [4800, 9600] + List.filled(7, 24_000)),
+    ])
+
+    expect output.exit_code == 0 and output.stderr == ""
+    expect jumps(output) == ["", "", "dropout 80640000..80640000 in 63360001..97920000 halfway"]
+    expect summaries(output) == [
+      without_jumps(inside),
+      without_jumps(at_end),
+      Summary {
+        segments: "late_start 0>96000, drift 80640000>80640000, dropout 0>24000, "
+          + "drift 92136000>92136000, after_host 24000>0",
+        errors: zeros(6) + [-4800, 14_400] + zeros(7),
+      },
+    ]
+  })
+}
+
+test "three missed matches at an end aren't an unsure end that can be allowed" with scenarios {
+  with_tool(() => {
+    shifts = zeros(12) + [48_000, 96_000, 96_000]
+    output = run_show([an_hour("ann", shifts)], "--allow-unsure-ends")
+    expect output.exit_code == 1 and output.stderr.contains("ann")
+    expect summaries(output) == [without_jumps(shifts, "lasting_error")]
+  })
+}
