@@ -71,6 +71,13 @@ fn run(options: Options) -> u8 {
     }
   }
 
+  // Nor are three matches in a row missed, unless one stretch is in step on both sides of them.
+  claim if succeeds and result == 0 {
+    every plan.for_episode(_, tolerance_given) returned made {
+      made.guests.all(each => rules.flanks_its_misses(each, tolerance_given))
+    }
+  }
+
   input = read_input(options.file) catch e { fail Failure.bad_input("{e}") }
   recordings = episode.read(input) catch e { fail Failure.bad_input(e.message) }
   tolerance = in_samples(options.tolerance, recordings.host.sample_rate)

@@ -19,6 +19,41 @@ pub spec fn is_plan_for(plan: GuestPlan, guest: Guest, host: Host, tolerance: In
     and has_due_concern(plan, guest, host, tolerance)
     and (plan.concern is not none or needs_no_listener(plan, guest, host))
     and (plan.concern is not none or spares_speech(plan, guest, host))
+    and (plan.concern is some(:poor_fit | :lasting_error) or flanks_its_misses(plan, tolerance))
+}
+
+// Wherever three matches are missed with none in step among them, one stretch is in step on both
+// sides. So they can't be a sign of audio that was lost, or of a jump in the wrong place.
+pub spec fn flanks_its_misses(plan: GuestPlan, tolerance: Int) -> Bool {
+  missed = plan.matches.filter(each => is_missed(each, plan.segments, tolerance))
+  every first in missed {
+    every last in missed {
+      if missed.any(each => is_between(each, first, last))
+          and not plan.matches.any(
+            each => each.status == :in_step and is_between(each, first, last)
+          ) {
+        is_flanked(first, last, plan.matches, plan.segments)
+      }
+    }
+  }
+}
+
+spec fn is_between(each: MatchResult, first: MatchResult, last: MatchResult) -> Bool {
+  precedes(first, each) and precedes(each, last)
+}
+
+// One `resample` segment has matches that are in step both before `first` and after `last`.
+pub spec fn is_flanked(
+  first: MatchResult,
+  last: MatchResult,
+  matches: [MatchResult],
+  segments: [Correction],
+) -> Bool {
+  any stretch in segments {
+    stretch.action == :resample
+      and matches.any(each => is_in_step_in(each, stretch) and precedes(each, first))
+      and matches.any(each => is_in_step_in(each, stretch) and precedes(last, each))
+  }
 }
 
 // What exit code 0 promises of a plan, with any options.
