@@ -15,6 +15,7 @@
 9. The lists `quiet` and `splices` never add or remove a jump, move one out of its window, or put out of step a match that's in step without them.
 10. `--allow-unsure-ends` never changes the plan that's printed.
 11. With `--allow-unsure-ends`, if my `concern` is anything but `unsure_end`, I still get its warning and exit code 1.
+12. If three of my matches in a row are missed, the plan exits with 0 only if one `resample` segment is in step on both sides of them.
 
 ## Other rules
 - The spec's "several" matches are three, at different places in the guest's recording.

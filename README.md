@@ -71,7 +71,7 @@ A guest has one `concern` at most, which is the first of these that applies. Eac
 | `concern` | What it means |
 |-|-|
 | `poor_fit` | Over a quarter of the matches are missed, or none is in step. |
-| `lasting_error` | Three matches in a row are missed, and the shift that would put the middle one in step would do for all three. |
+| `lasting_error` | Three matches in a row are missed. If one `resample` segment has `in_step` matches both before and after them, it applies only if the shift that would put the middle one in step would do for all three. |
 | `unsure_end` | The first two matches, or the last two, are missed, and the shift that would put one in step would do for the other. That end may be out of step, but two matches can't confirm a jump. |
 | `long_jump` | A `dropout` or a `host_gap` lasts over a second. It may be real, but someone should listen. Silences and skips at the ends of the track don't count. |
 | `odd_drift` | `drift_ppm`, as printed, is over 200 or under -200. Lost audio may have passed for drift, or a sample rate may be wrong. |
@@ -95,7 +95,7 @@ These can all give a wrong plan that exits with 0:
 
 - A false jump of a second or less, such as from a few bad matches that agree.
 - A dropout that passes for drift within 200 ppm, as one between tight clusters of matches can.
-- A dropout beyond which there's only a single match, toward either end. That looks like one bad match, so that end stays out of step.
+- A dropout beyond which there's only a single match toward either end, or two that disagree. They look like bad matches, so that end stays out of step.
 - A quiet place, or one of several splices, is a guess at where the audio was lost. Speech between it and the real loss stays out of step.
 - With `--allow-unsure-ends`, an end that's out of step for longer than what's trimmed.
 
@@ -137,6 +137,7 @@ And of the command:
 - The exit code is then 1 if any guest is due a warning, and 0 if none is. A guest is due one if they have a concern, unless you gave `--allow-unsure-ends` and `unsure_end` is the only one that applies.
 - With or without that option, a plan that exits with 0 has every `drift_ppm` from -200 to 200, and no silence or skip of over a second in the middle of a track. For a guest with `quiet`, no jump cuts speech, or interrupts it except on a splice.
 - With the option, a guest whose `concern` is `unsure_end` is due a warning only if their plan breaks the rule just above.
+- With or without it, where three matches in a row are missed in a plan that exits with 0, one stretch is in step on both sides of them.
 
 ## Where the proofs stop
 Nothing is proved about the Python. It could miss a jump, or propose a false one, a wrong rate, or an offset that leaves out most of the recording. Silences and skips at the ends of a track can be any length, and can drop speech, without a warning. The proofs also assume that the calls return, and that the JSON library is right.

@@ -78,7 +78,7 @@ test "each doubtful guest gets a warning, wherever they come in the episode" wit
     lasting = guest_named("cy", drifting([0, 0, 0, 0, 0, 9000, 9000, 9000, 0, 0, 0, 0]))
     poor_warning = "driftplan: check the plan for \"bo\": too few of the matches are in step\n"
     lasting_warning = "driftplan: check the plan for \"cy\": "
-      + "three matches in a row are off by about the same amount\n"
+      + "listen where three matches in a row are missed, since it may be out of step\n"
 
     last = run_command("", input: json_with_guests([steady, poor]))
     expect last.exit_code == 1 and last.stderr == poor_warning
@@ -871,7 +871,7 @@ test "three missed matches at an end or around a jump get a warning, even if the
         concern: "lasting_error",
         segments: "late_start 0>96000, drift 86400000>86400000, dropout 0>24000, "
           + "drift 86376000>86376000, after_host 24000>0",
-        errors: zeros(6) + [-4800, -9600, 9600] + zeros(6),
+        errors: zeros(6) + [-4800, 14_400, 9600] + zeros(6),
       },
     ]
   })

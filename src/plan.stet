@@ -112,13 +112,16 @@ pub fn for_fit(fit: Fit, guest: Guest, host: Host, tolerance: Positive) -> Guest
   nominal = nominal_rate(guest, host)
   drift = drift_ppm(fit.rate, nominal)
   knows_speech = guest.quiet is not none
-  GuestPlan {
+  planned = GuestPlan {
     name: guest.name,
     drift_ppm: drift,
     concern: review.concern(matches, segments, fit.rate, nominal, drift, tolerance, knows_speech),
     segments,
     matches,
   }
+
+  proof misses_keep_rules(planned, fit.rate, guest, host, tolerance)
+  planned
 }
 
 // The lists never add or remove a jump, move one out of its window, or put out of step a match

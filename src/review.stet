@@ -12,7 +12,7 @@ pub data MatchResult { host: Size, guest: Size, error_samples: Int, status: Stat
 
 pub table Concern | message: Str {
   poor_fit        | "too few of the matches are in step"
-  lasting_error   | "three matches in a row are off by about the same amount"
+  lasting_error   | "listen where three matches in a row are missed, since it may be out of step"
   unsure_end      | "listen to the ends, since the first or last two matches are off together"
   long_jump       | "listen where it inserts or cuts over a second in the middle of the track"
   odd_drift       | "the drift is over 200 ppm, so look for lost audio or a wrong sample rate"
@@ -22,7 +22,7 @@ pub table Concern | message: Str {
 // A real clock seldom drifts more, but a dropout between clusters of matches can look as if it did.
 const max_drift_ppm = 200.0
 
-// Scattered bad matches are normal. Many of them, or several that agree, suggest a wrong plan.
+// Scattered bad matches are normal. Many of them, or several in a row, suggest a wrong plan.
 // `rate` is the fitted one, and `nominal` has the two sample rates. `knows_speech` is whether the
 // guest has a `quiet` list.
 pub fn concern(
@@ -34,7 +34,7 @@ pub fn concern(
   tolerance: Size,
   knows_speech: Bool,
 ) -> Concern? {
-  proved require rules.has_equal_repeats(results)
+  proved require rules.has_equal_repeats(results) and rules.is_in_recorded_order(segments)
   claim result
     == rules.due_concern(results, segments, rate, nominal, drift_ppm, tolerance, knows_speech)
 
@@ -45,7 +45,9 @@ pub fn concern(
   spec unordered = in_step + missed
   counted = in_recorded_order(in_step + missed)
   proof order_is_ignored(counted, unordered, rate, tolerance)
-  if has_lasting_error(counted, rate, tolerance) { return :lasting_error }
+  proof flanks_ignore_order(counted, unordered, segments)
+  if has_agreeing_misses(counted, rate, tolerance) { return :lasting_error }
+  if has_unflanked_misses(counted, segments) { return :lasting_error }
   if has_unsure_end(counted, rate, tolerance) { return :unsure_end }
 
   correction_concern(segments, nominal, drift_ppm, knows_speech)
@@ -86,13 +88,46 @@ spec fn is_in_order(results: [MatchResult]) -> Bool {
 proof fn order_is_ignored(a: [MatchResult], b: [MatchResult], rate: Rate, tolerance: Size) {
   require every each in a { b.has(each) }
   require every each in b { a.has(each) }
-  claim rules.has_lasting_error(a, rate, tolerance) == rules.has_lasting_error(b, rate, tolerance)
+  claim rules.has_agreeing_misses(a, rate, tolerance)
+    == rules.has_agreeing_misses(b, rate, tolerance)
   claim rules.has_unsure_end(a, rate, tolerance) == rules.has_unsure_end(b, rate, tolerance)
 }
 
-fn has_lasting_error(counted: [MatchResult], rate: Rate, tolerance: Size) -> Bool {
+proof fn flanks_ignore_order(a: [MatchResult], b: [MatchResult], segments: [Correction]) {
+  require every each in a { b.has(each) }
+  require every each in b { a.has(each) }
+  claim rules.has_unflanked_misses(a, segments) == rules.has_unflanked_misses(b, segments)
+
+  prove every first in a {
+    every last in a {
+      rules.are_several_misses(first, last, a) == rules.are_several_misses(first, last, b)
+    }
+  }
+
+  prove every first in a {
+    every last in a {
+      rules.is_flanked(first, last, a, segments) == rules.is_flanked(first, last, b, segments)
+    }
+  } by {
+    flanks_go_by_in_step(first, last, a, b, segments)
+  }
+}
+
+pub proof fn flanks_go_by_in_step(
+  first: MatchResult,
+  last: MatchResult,
+  a: [MatchResult],
+  b: [MatchResult],
+  segments: [Correction],
+) {
+  require every each in a { each.status != :in_step or b.has(each) }
+  require every each in b { each.status != :in_step or a.has(each) }
+  claim rules.is_flanked(first, last, a, segments) == rules.is_flanked(first, last, b, segments)
+}
+
+fn has_agreeing_misses(counted: [MatchResult], rate: Rate, tolerance: Size) -> Bool {
   proved require is_in_order(counted)
-  claim result == rules.has_lasting_error(counted, rate, tolerance)
+  claim result == rules.has_agreeing_misses(counted, rate, tolerance)
 
   for i in 2..counted.size {
     if are_missed_together(counted[i - 2], counted[i - 1], rate, tolerance)
@@ -102,6 +137,56 @@ fn has_lasting_error(counted: [MatchResult], rate: Rate, tolerance: Size) -> Boo
   }
 
   false
+}
+
+// Matches that disagree may each follow another loss of audio. Only a stretch that's in step on
+// both sides of them shows that they're just bad.
+fn has_unflanked_misses(counted: [MatchResult], segments: [Correction]) -> Bool {
+  proved require is_in_order(counted) and rules.is_in_recorded_order(segments)
+  claim result == rules.has_unflanked_misses(counted, segments)
+
+  var start: Size = 0  // where the latest row of misses starts
+  for end in 0..counted.size + 1 {
+    invariant start <= end
+      and (start == 0 or start > counted.size or counted[start - 1].status == :in_step)
+    invariant end <= counted.size or start == end
+    invariant every at in start..end { counted[at].status != :in_step }
+    invariant every last in 0..min(start, counted.size) {
+      every first in 0..last {
+        not rules.are_several_misses(counted[first], counted[last], counted)
+          or rules.is_flanked(counted[first], counted[last], counted, segments)
+      }
+    }
+
+    if end < counted.size and counted[end].status != :in_step { continue }
+    if end - start >= 3 and not is_flanked(counted, start, end, segments) {
+      prove rules.are_several_misses(counted[start], counted[end - 1], counted)
+      return true
+    }
+
+    start = end + 1
+  }
+
+  false
+}
+
+// Whether one stretch plays the matches on both sides of the misses from `start` up to `end`.
+fn is_flanked(counted: [MatchResult], start: Size, end: Size, segments: [Correction]) -> Bool {
+  proved require is_in_order(counted) and rules.is_in_recorded_order(segments)
+  proved require start < end <= counted.size
+  proved require every at in start..end { counted[at].status != :in_step }
+  proved require start == 0 or counted[start - 1].status == :in_step
+  proved require end == counted.size or counted[end].status == :in_step
+  claim every first in start..end {
+    every last in start..end {
+      result == rules.is_flanked(counted[first], counted[last], counted, segments)
+    }
+  }
+
+  if start == 0 or end == counted.size { return false }
+  (before, after) = (counted[start - 1].guest, counted[end].guest)
+  at = segments.partition_point(each => each.guest_start + each.guest_samples <= after)
+  segments.get(at) is some(each) and each.action == :resample and each.guest_start <= before
 }
 
 // Two matches can't confirm a jump, but at an end there's nothing beyond them to show that they're

@@ -5,20 +5,24 @@ fn results(errors: [Int]) -> List<MatchResult> {
   })
 }
 
-// The track is 2,000 samples long, and plays the start of the recording as it is.
-fn concern_for(matches: [MatchResult]) -> Concern? {
-  played = Correction {
+fn played(start: Size, end: Size) -> Correction {
+  Correction {
     action: :resample,
     reason: :drift,
-    guest_start: 0,
-    guest_samples: 2000,
-    output_start: 0,
-    output_samples: 2000,
+    guest_start: start,
+    guest_samples: end - start,
+    output_start: start,
+    output_samples: end - start,
   }
-
-  rate = Rate { host: 8000, guest: 8000 }
-  concern(matches, [played], rate, rate, 0.0, 5, knows_speech: false)
 }
+
+fn concern_with(matches: [MatchResult], segments: [Correction]) -> Concern? {
+  rate = Rate { host: 8000, guest: 8000 }
+  concern(matches, segments, rate, rate, 0.0, 5, knows_speech: false)
+}
+
+// The track is 2,000 samples long, and plays the start of the recording as it is.
+fn concern_for(matches: [MatchResult]) -> Concern? { concern_with(matches, [played(0, 2000)]) }
 
 test "up to a quarter of the matches may be off, and a repeat counts once" {
   one_in_four = results([0, 90, 0, 0])
@@ -46,10 +50,9 @@ test "a match that's skipped within the tolerance of the cut counts neither way"
   expect concern_for(results([0, 90, 0]) + [skipped(2005, 5)]) == :poor_fit
 }
 
-test "three skipped neighbors are a concern only if they agree on an offset" {
+test "three skipped neighbors are a concern, whether or not they agree on an offset" {
   steady = results(List.filled(9, 0)) + [skipped(5000, 900), skipped(5100, 800)]
-  expect concern_for(steady + [skipped(5200, each(695, 705))]) == :lasting_error
-  expect concern_for(steady + [skipped(5200, each(694, 706, 800))]) is none
+  expect concern_for(steady + [skipped(5200, each(695, 705, 694, 706, 800))]) == :lasting_error
 }
 
 test "three neighbors that are off together are a concern, in any order" {
@@ -57,10 +60,35 @@ test "three neighbors that are off together are a concern, in any order" {
   together = results(steady + [90, 95, 100])
   expect concern_for(together[10..] + together[..10]) == :lasting_error
   expect concern_for(results([90, 95, 100] + steady)) == :lasting_error
-  expect concern_for(results(steady + [89, 95, 100])) == :unsure_end
+  expect concern_for(results(steady + [90, 95, 100, 0])) == :lasting_error
   expect concern_for(results(steady + [89, 95, 100, 0])) is none
-  expect concern_for(results(steady + [90, 95, 101])) is none
+  expect concern_for(results(steady + [90, 95, 101, 0])) is none
   expect concern_for(results(steady + [90, 90, 0, 90])) is none
+}
+
+test "three neighbors that disagree are a concern at either end" {
+  (steady, apart) = (List.filled(9, 0), each([89, 95, 100], [90, 95, 101]))
+  expect concern_for(results(steady + apart)) == :lasting_error
+  expect concern_for(results(apart + steady)) == :lasting_error
+  expect concern_for(results([0] + apart + steady)) is none
+}
+
+// The misses are at 900, 1,000 and 1,100, between matches that are in step at 800 and 1,200.
+test "three neighbors that disagree are a concern if a jump comes between the good ones beside them" {
+  matches = results(List.filled(9, 0) + [50, 70, 90] + List.filled(3, 0))
+  (at, expected): (Size, Concern?) =
+    each((800, none), (801, :lasting_error), (1200, :lasting_error), (1201, none))
+  silence = Correction {
+    action: :silence,
+    reason: :dropout,
+    guest_start: at,
+    guest_samples: 0,
+    output_start: at,
+    output_samples: 10,
+  }
+
+  segments = [played(0, at), silence, Correction { ..played(at, 2000), output_start: at + 10 }]
+  expect concern_with(matches, segments) == expected
 }
 
 test "two that are off together are a concern at either end, but not in the middle" {

@@ -25,6 +25,7 @@ pub spec fn is_plan_for(plan: GuestPlan, guest: Guest, host: Host, tolerance: In
 // Wherever three matches are missed with none in step among them, one stretch is in step on both
 // sides. So they can't be a sign of audio that was lost, or of a jump in the wrong place.
 pub spec fn flanks_its_misses(plan: GuestPlan, tolerance: Int) -> Bool {
+  opaque
   missed = plan.matches.filter(each => is_missed(each, plan.segments, tolerance))
   every first in missed {
     every last in missed {
@@ -49,6 +50,7 @@ pub spec fn is_flanked(
   matches: [MatchResult],
   segments: [Correction],
 ) -> Bool {
+  opaque
   any stretch in segments {
     stretch.action == :resample
       and matches.any(each => is_in_step_in(each, stretch) and precedes(each, first))
@@ -309,7 +311,8 @@ pub spec fn due_concern(
   missed = matches.filter(each => is_missed(each, segments, tolerance))
   if in_step.is_empty() or Set.of(in_step).size < 3 * Set.of(missed).size {
     :poor_fit
-  } else if has_lasting_error(in_step + missed, fitted, tolerance) {
+  } else if has_agreeing_misses(in_step + missed, fitted, tolerance)
+      or has_unflanked_misses(in_step + missed, segments) {
     :lasting_error
   } else if has_unsure_end(in_step + missed, fitted, tolerance) {
     :unsure_end
@@ -354,7 +357,7 @@ pub spec fn due_warning(
 }
 
 // Three in a row are missed, and the shift that would put the middle one in step would do for all.
-pub spec fn has_lasting_error(counted: [MatchResult], fitted: Rate, tolerance: Int) -> Bool {
+pub spec fn has_agreeing_misses(counted: [MatchResult], fitted: Rate, tolerance: Int) -> Bool {
   any middle in counted {
     (any before in counted {
       are_missed_neighbors(before, middle, counted, fitted, tolerance)
@@ -363,6 +366,27 @@ pub spec fn has_lasting_error(counted: [MatchResult], fitted: Rate, tolerance: I
         are_missed_neighbors(middle, after, counted, fitted, tolerance)
       }
   }
+}
+
+// Three or more in a row are missed, and no one stretch is in step on both sides of them.
+pub spec fn has_unflanked_misses(counted: [MatchResult], segments: [Correction]) -> Bool {
+  any first in counted {
+    any last in counted {
+      are_several_misses(first, last, counted) and not is_flanked(first, last, counted, segments)
+    }
+  }
+}
+
+// These two are missed, as are all between them, and there's at least one between.
+pub spec fn are_several_misses(
+  first: MatchResult,
+  last: MatchResult,
+  counted: [MatchResult],
+) -> Bool {
+  first.status != :in_step
+    and last.status != :in_step
+    and counted.any(each => is_between(each, first, last))
+    and not counted.any(each => each.status == :in_step and is_between(each, first, last))
 }
 
 // The first two, or the last two, are missed, and one shift would put both in step.

@@ -121,3 +121,27 @@ proof fn ends_inside_track(segments: [Correction], at: Int, guest: Guest, host: 
 
   if at > 0 { ends_inside_track(segments, at - 1, guest, host) }
 }
+
+proof fn misses_keep_rules(
+  plan: GuestPlan,
+  fitted: Rate,
+  guest: Guest,
+  host: Host,
+  tolerance: Int,
+) {
+  require rules.has_due_concern_at(fitted, plan, guest, host, tolerance)
+  claim plan.concern is some(:poor_fit | :lasting_error) or rules.flanks_its_misses(plan, tolerance)
+
+  in_step = plan.matches.filter(each => each.status == :in_step)
+  missed = plan.matches.filter(each => rules.is_missed(each, plan.segments, tolerance))
+  prove plan.concern is some(:poor_fit | :lasting_error)
+    or not rules.has_unflanked_misses(in_step + missed, plan.segments)
+  prove every first in missed {
+    every last in missed {
+      rules.is_flanked(first, last, in_step + missed, plan.segments)
+        == rules.is_flanked(first, last, plan.matches, plan.segments)
+    }
+  } by {
+    review.flanks_go_by_in_step(first, last, in_step + missed, plan.matches, plan.segments)
+  }
+}
