@@ -910,3 +910,23 @@ test "three missed matches at an end aren't an unsure end that can be allowed" w
     expect summaries(output) == [without_jumps(shifts, "lasting_error")]
   })
 }
+
+// Of 60 matches, `x` is half a second late and `y` is 0.3 s early. The rest are exact.
+fn with_bursts(pattern: Str) -> List<Int> {
+  pattern.pad_end(60, '.').bytes.map(mark => match mark {
+    'x' => 24_000
+    'y' => -14_400
+    else => 0
+  })
+}
+
+test "bursts of bad matches that are close together get a warning, and no jump" with scenarios {
+  with_tool(() => {
+    ann = with_bursts("....................xxyx..xxxxx..xxxxx")
+    bob = with_bursts("....xxxxxx..xxxx")
+    output = run_show([an_hour("ann", ann), an_hour("bob", bob)])
+    expect output.exit_code == 1 and output.stderr.contains("bob")
+    expect summaries(output)
+      == [without_jumps(ann, "lasting_error"), without_jumps(bob, "lasting_error")]
+  })
+}
