@@ -194,6 +194,35 @@ test "a burst of bad matches changes nothing, however they agree and wherever th
   expect fit(drifting(noisy)).jumps.size == expected.size
 }
 
+// Up to six bursts, of up to nine bad matches each, have two or more good ones on each side. The
+// good ones outnumber them all, but may do so only far from the bursts, on either side.
+test "bursts of bad matches change nothing, however close together they come" {
+  var rng = random.new(u64(each(0..200)))
+  loss = each(0, 4800)
+  mistakes = [24_000, 24_000, 24_000, -14_400, 9000, 5_500_000].first_items(rng.between(1, 6))
+
+  var errors: List<Int> = [0, 0]
+  for _ in 0..rng.between(2, 6) {
+    var wrong = 0
+    for i in 0..rng.between(1, 9) {
+      if i == 0 or rng.below(4) == 0 { wrong = mistakes[rng.below(mistakes.size)] }
+      errors.push(wrong)
+    }
+
+    errors.grow_by(max(2, rng.below(5)), 0)
+  }
+
+  more_good = max(0, 2 * errors.count(error => error != 0) + 1 - errors.size)
+  before = [0, more_good, rng.between(0, more_good)][rng.below(3)]
+  errors = List.filled(before, 0) + errors + List.filled(more_good - before, 0)
+
+  shifts = List.filled(if loss == 0 { 0 } else { 12 }, 0) + errors.map(error => loss + error)
+  expected: List<(Int, Int)> = if loss == 0 { [] } else { [(12, loss)] }
+  expect jumps(shifts) == expected
+  noisy = shifts.map(shift => shift + rng.between(-48, 48))
+  expect fit(drifting(noisy)).jumps.size == expected.size
+}
+
 test "matches that would put the audio out of order are bad, however well they agree" {
   expect jumps([0, 0, 0, 0, 0, -3_000_000, -3_000_000, -3_000_000]) == []
   expect jumps([4_000_000, 4_000_000, 4_000_000, 0, 0, 0, 0, 0]) == []
