@@ -10,7 +10,7 @@ from bisect import bisect_left, bisect_right
 from collections import deque
 from fractions import Fraction
 from itertools import combinations, pairwise
-from math import ceil
+from math import ceil, inf
 from operator import attrgetter
 from statistics import median, median_high, median_low
 from typing import NamedTuple
@@ -74,6 +74,9 @@ class Run:
 
     def center(self):
         return median_low(point.guest for point in self.points)
+
+    def places(self):
+        return len({point.guest for point in self.points})
 
     def extend(self, later):
         self.points += later.points
@@ -155,10 +158,13 @@ def leeway_for(points, tolerance):
 
 
 def find_runs(points, offsets, leeway):
-    """Starts a new run where several matches agree with each other, and none between them with the old run."""
+    """Starts a new run where several matches agree with each other, and none between them with the old run.
+
+    Two will do on either side of what may be a burst.
+    """
     runs = []
     strays = deque(maxlen=STRAY_MATCHES)
-    for point, offset in zip(points, offsets):
+    for at, (point, offset) in enumerate(zip(points, offsets)):
         if runs and abs(offset - median_low(runs[-1].offsets[-RECENT_MATCHES:])) <= leeway:
             runs[-1].points.append(point)
             runs[-1].offsets.append(offset)
@@ -169,7 +175,12 @@ def find_runs(points, offsets, leeway):
             places = len({peer.guest for peer, _ in peers})
             if places >= AGREEING_MATCHES:
                 run = Run([peer for peer, _ in peers], [agreed for _, agreed in peers])
-                if places >= CONFIRMATIONS or not runs or burst_length(runs, run, leeway):
+                if (
+                    places >= CONFIRMATIONS
+                    or not runs
+                    or burst_length(runs, run, inf, leeway)
+                    or resumes_soon(run, runs[-1], offsets[at + 1 : at + LASTING_MATCHES + AGREEING_MATCHES], leeway)
+                ):
                     runs.append(run)
                     strays.clear()
 
@@ -181,10 +192,22 @@ def find_runs(points, offsets, leeway):
     return [Run([points[offsets.index(middle)]], [middle])]
 
 
+def resumes_soon(run, old_run, next_offsets, leeway):
+    """Whether enough of the next matches agree with the run to undo a jump, and none with the old run."""
+
+    def agreeing(level):
+        return sum(abs(offset - level) <= leeway for offset in next_offsets)
+
+    return agreeing(run.offset()) >= AGREEING_MATCHES and not agreeing(median_low(old_run.offsets[-RECENT_MATCHES:]))
+
+
 def lasting_runs(runs, scaled_leeway, tolerance):
     """Returns the runs that have real jumps between them, and those that were only bursts of bad matches."""
     # Bursts go first, so that one can't outvote the good matches on just one side of it.
     runs, bursts = join_runs(runs, scaled_leeway)
+
+    # Two matches can't confirm a jump, so they stand only if they were joined to others.
+    runs[1:] = [run for run in runs[1:] if run.places() >= CONFIRMATIONS]
     runs, more_bursts = join_runs(most_in_order(runs, tolerance), scaled_leeway)
     return runs, bursts + more_bursts
 
@@ -192,12 +215,12 @@ def lasting_runs(runs, scaled_leeway, tolerance):
 def join_runs(runs, leeway):
     """Joins runs that have no real jump between them, and sets aside any burst that separates them."""
     kept, bursts = [], []
-    for run in runs:
+    for run, backing in zip(runs, later_backing(runs, leeway)):
         while kept:
             if kept[-1].continues_in(run, leeway) or kept[-1].slides_into(run):
                 kept[-1].extend(run)
                 run = kept.pop()
-            elif count := burst_length(kept, run, leeway):
+            elif count := burst_length(kept, run, backing, leeway):
                 bursts += kept[-count:]
                 del kept[-count:]
             else:
@@ -206,15 +229,33 @@ def join_runs(runs, leeway):
     return kept, bursts
 
 
-def burst_length(runs, after, leeway):
-    """Returns how many of the last runs are only a burst of bad matches, which `after` undoes."""
+def later_backing(runs, leeway):
+    """Returns, for each run, by how many the later matches that agree with it outnumber the bursts among them."""
+    backing = [0] * len(runs)
+    for at in reversed(range(len(runs))):
+        between = 0
+        for later in range(at + 1, len(runs)):
+            if runs[at].continues_in(runs[later], leeway):
+                backing[at] = max(0, len(runs[later].points) + backing[later] - between)
+                break
+            between += len(runs[later].points)
+            if between >= LASTING_MATCHES:
+                break
+    return backing
+
+
+def burst_length(runs, after, backing, leeway):
+    """Returns how many of the last runs are only a burst of bad matches, which `after` undoes.
+
+    The matches on both sides have to outnumber it, with `backing` more from beyond any later bursts.
+    """
     matches = 0
     for count in range(1, len(runs)):
         matches += len(runs[-count].points)
         if matches >= LASTING_MATCHES:
             break
         before = runs[-count - 1]
-        if matches < len(before.points) + len(after.points) and before.continues_in(after, leeway):
+        if matches < len(before.points) + len(after.points) + backing and before.continues_in(after, leeway):
             return count
     return 0
 
