@@ -930,3 +930,26 @@ test "bursts of bad matches that are close together get a warning, and no jump" 
       == [without_jumps(ann, "lasting_error"), without_jumps(bob, "lasting_error")]
   })
 }
+
+// 480 samples were lost before the sixth match, and the third is 960 samples early.
+test "one bad match among clusters leaves the plan as it is without it" with scenarios {
+  with_tool(() => {
+    seconds = [600, 610, 620, 1200, 1210, 1220, 1500, 1510]
+    shifts = [0, 0, -960, 0, 0, 480, 480, 480]
+    matches = List.filled_by(8, i => {
+      Match { host: seconds[i] * 48_000 + 96_000 + shifts[i], guest: seconds[i] * 48_000 }
+    })
+
+    guest = Guest { name: "ann", sample_rate: 48_000, samples: 172_800_000, matches }
+    output = run_show([guest], host_samples: 172_944_000)
+    expect jumps(output) == ["dropout 58320000..58320000 in 58080001..58560000 halfway"]
+    expect output.exit_code == 0 and output.stderr == ""
+    expect summaries(output) == [
+      Summary {
+        segments: "late_start 0>96000, drift 58320000>58320000, dropout 0>480, "
+          + "drift 114480000>114480000, early_end 0>47520",
+        errors: [0, 0, 960] + zeros(5),
+      },
+    ]
+  })
+}
