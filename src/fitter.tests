@@ -39,6 +39,57 @@ test "a bad first match causes no jump, even if the second agrees with it" {
   expect fit(drifting([241 * sign, sign] + List.filled(38, 0))) == only_drift
 }
 
+// How far each of the fit's jumps moves the offset.
+fn jump_sizes(found: Fit) -> List<Int> {
+  List.filled_by(found.jumps.size, i => {
+    Int(found.jumps[i].offset - if i == 0 { found.offset } else { found.jumps[i - 1].offset })
+  })
+}
+
+// Three or four clusters have a small dropout inside one of them, and one match that suits neither
+// side of it. Now and then drift alone suits them all as well, and that hides the dropout.
+test "one bad match among clusters adds no jump, and rarely hides one" {
+  set_time_limit(120s)
+  var rng = random.new(u64(each(0..4))), hidden = 0
+  for _ in 0..150 {
+    var ticks = List<Int>(), tick = 0
+    for _ in 0..rng.between(3, 4) {
+      tick += rng.between(10, 60)
+      for _ in 0..rng.between(3, 4) {
+        tick += 1
+        ticks.push(tick)
+      }
+    }
+
+    lost_before = rng.between(3, ticks.size - 4)
+    loss = [400, 480, 600, 960][rng.below(4)]
+    var matches = List.filled_by(ticks.size, i => Match {
+      guest: ticks[i] * 500_000,
+      host: 5000 + ticks[i] * 500_050 + if i < lost_before { 0 } else { loss },
+    })
+
+    good = matches.remove(rng.below(matches.size))
+    mistake = if rng.below(2) == 0 {
+      rng.between(-1200, -300)
+    } else {
+      loss + rng.between(300, 1200)
+    }
+
+    bad = Match { ..good, host: 5000 + good.guest / 10_000 * 10_001 + mistake }
+    if jump_sizes(fit(matches)) != [loss] { continue }  // The good matches alone don't show it.
+
+    found = fit(matches + [bad])
+    if found.jumps.is_empty() {
+      hidden += 1
+      continue
+    }
+
+    expect jump_sizes(found) == [loss] and found.rate == slow_clock
+  }
+
+  expect hidden <= 2
+}
+
 test "the order of the matches doesn't matter, and nor do repeats" {
   matches = drifting([0, 0, 9000, 0, 0])
   expect fit(matches.reversed() + List.filled(9, matches[2])) == only_drift
