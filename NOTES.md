@@ -27,6 +27,7 @@
 - One match gives an offset at the stated sample rates. Two can show up to 1,000 ppm of drift, and three that agree can show any amount. Over 200 ppm, the plan still follows it, with a concern.
 - A repeated match counts once, but is reported each time.
 - A jump needs two agreeing matches before it. It has to exceed the tolerance, or up to twice that where the matches are so noisy that good ones differ by as much. If there are only two before it, it has to exceed that from each of them. If drift alone explains the matches about as well, there's no jump, which can hide a small dropout where matches are few or far apart.
+- With 30 matches or fewer, the plan is the one without a match if that's clearly better even counting the match as bad, and has all the others within half the tolerance. Only the three matches that are most out of line are tried.
 - A jump, or several in a row, that's undone within nine matches is taken for bad matches, unless they're as many as those on both sides together. It takes two agreeing matches to undo one.
 - Bursts of up to nine matches, each undone by two good ones or more, are bad matches however close together they come, so long as the good ones outnumber them all. The good ones are those with the offset that the bursts interrupt, and the first burst needs two of them before it.
 - If the groups of matches that are left could all be right only with audio out of order, the plan keeps the groups that fit in order and have the most matches.

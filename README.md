@@ -94,6 +94,7 @@ The program isn't told how much will be trimmed. So where matches are far apart,
 These can all give a wrong plan that exits with 0:
 
 - A false jump of a second or less, such as from a few bad matches that agree.
+- Where the matches suit two plans about equally, either is a guess. With few matches, or matches in clusters, one bad match can tip the choice, and so hide a dropout or favor a false jump.
 - A dropout that passes for drift within 200 ppm, as one between tight clusters of matches can.
 - A dropout beyond which there's only a single match toward either end, or two that disagree. They look like bad matches, so that end stays out of step.
 - A quiet place, or one of several splices, is a guess at where the audio was lost. Speech between it and the real loss stays out of step.
@@ -147,7 +148,7 @@ As the program runs, it checks that Python's numbers are in range. Outside the l
 ## What's only tested
 - Finding the right drift and jumps, and that a jump is halfway without the lists.
 - That a jump takes the best place in its window, that a dropout keeps its exact length, and that as few jumps as possible stay halfway. A slow model tries every place.
-- That one bad match, a short burst of them or noise doesn't cause a jump. The proof only says that three matches need it. Noise near the tolerance, or a clock that changes speed, still can cause one (see [Limits](#limits)). So can one bad match, rarely, where matches come in clusters. That's a known bug, in [REVIEWS.md](REVIEWS.md).
+- That one bad match, short bursts of them or noise doesn't cause a jump. The proof only says that three matches need it. Noise near the tolerance, or a clock that changes speed, still can cause one (see [Limits](#limits)). So can one bad match, where the matches suit two plans about equally.
 - That `drift_ppm` is the drift of the rate that was used. The proved limit of 200 is on the printed number.
 - That each warning reaches standard error, and names the right guest and concern.
 - Reading the input and the options, the JSON's field names, the error messages, and exit codes 2 and 3.

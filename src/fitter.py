@@ -55,6 +55,14 @@ SPREAD_MATCHES = 8
 # How many times a guess is improved.
 REFINEMENTS = 3
 
+# Among this many matches or fewer, a bad one can sway the whole fit, so a few are left out in turn.
+# The matches on the two sides of a jump can look worse than the bad one.
+FEW_MATCHES = 30
+SUSPECTS = 3
+
+# Two fits whose costs are closer than this suit the matches about equally.
+CLEAR_SAVING = Fraction(1, 20)
+
 
 class Point(NamedTuple):
     guest: int
@@ -129,6 +137,11 @@ class Candidate:
             + min(abs(rate / nominal - 1) * DRIFT_COST, MAX_DRIFT_COST)
         )
 
+    def count_within(self, samples):
+        """Returns how many matches are no further than this from their run's offset."""
+        limit = samples * self.rate.denominator
+        return sum(abs(offset - run.offset()) <= limit for run in self.runs for offset in run.offsets)
+
     def host_offset(self, run):
         return round(Fraction(run.offset(), self.rate.denominator))
 
@@ -140,19 +153,22 @@ class Candidate:
         return Jump(max(earliest, (earliest + latest) // 2), offset)
 
 
-def leeway_for(points, tolerance):
-    """Returns how far apart two offsets may be and still agree.
-
-    Each good match may be off by the tolerance, so two may differ by twice that. But allowing that much
-    would hide small jumps among precise matches, so this goes by how noisy they are. It measures each from
-    the line through its neighbors, so that drift doesn't count as noise.
-    """
-    distances = [
+def distances_from_neighbors(points):
+    """Measures each match from the line through its neighbors, which drift doesn't affect."""
+    return [
         abs(b.host - a.host - (c.host - a.host) * (b.guest - a.guest) // (c.guest - a.guest))
         for a, b, c in zip(points, points[1:], points[2:])
         if c.guest > a.guest
     ]
-    noise = [distance for distance in distances if distance <= 2 * tolerance]
+
+
+def leeway_for(points, tolerance):
+    """Returns how far apart two offsets may be and still agree.
+
+    Each good match may be off by the tolerance, so two may differ by twice that. But allowing that much
+    would hide small jumps among precise matches, so this goes by how noisy they are.
+    """
+    noise = [distance for distance in distances_from_neighbors(points) if distance <= 2 * tolerance]
     noise_range = NOISE_RANGE * sum(noise) // len(noise) if noise else 0
     return min(max(tolerance, noise_range), 2 * tolerance)
 
@@ -362,8 +378,41 @@ def best_candidate(points, nominal, tolerance):
     return cheapest(candidate for guess in guesses for candidate in refinements(guess))
 
 
+def without_each_suspect(points, tolerance):
+    """Returns the matches without each of those whose absence straightens them most."""
+    if len(points) > FEW_MATCHES:
+        return []
+
+    def roughness(matches):
+        return sum(distances_from_neighbors(matches))
+
+    straighter = roughness(points) - tolerance
+    rests = sorted((points[:at] + points[at + 1 :] for at in range(len(points))), key=roughness)
+    return [rest for rest in rests[:SUSPECTS] if roughness(rest) < straighter]
+
+
+def best_despite_a_bad_match(points, nominal, tolerance):
+    """Prefers the fit without one match, if it's clearly better even once that match counts as bad.
+
+    A bad match can pass for noise, and so widen the leeway until it hides the true jump. But leaving out
+    one that's only noisy would narrow the leeway too far, so all of the rest have to be precise.
+    """
+    best = best_candidate(points, nominal, tolerance)
+    cost_to_beat = best.cost - 1 - CLEAR_SAVING
+    for rest in without_each_suspect(points, tolerance):
+        # Precise matches are far from their neighbors' line only on the two sides of a jump.
+        fewest_jumps = (sum(distance > tolerance for distance in distances_from_neighbors(rest)) + 1) // 2
+        if JUMP_COST * fewest_jumps >= cost_to_beat:
+            continue
+
+        rival = best_candidate(rest, nominal, tolerance)
+        if rival.cost < cost_to_beat and rival.count_within(tolerance // 2) == len(rest):
+            best, cost_to_beat = rival, rival.cost
+    return best
+
+
 def fit(matches: list[Match], nominal: Rate, tolerance: int) -> Fit:
     points = sorted({Point(match.guest, match.host) for match in matches})
-    best = best_candidate(points, Fraction(nominal.host, nominal.guest), tolerance)
+    best = best_despite_a_bad_match(points, Fraction(nominal.host, nominal.guest), tolerance)
     jumps = [best.jump(before, after) for before, after in pairwise(best.runs)]
     return Fit(Rate(best.rate.numerator, best.rate.denominator), best.host_offset(best.runs[0]), jumps)
