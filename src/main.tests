@@ -953,3 +953,39 @@ test "one bad match among clusters leaves the plan as it is without it" with sce
     ]
   })
 }
+
+const speech_advice = "listen to the jumps that are placed halfway, since they may fall in speech"
+
+test "a cut that's placed halfway gets a warning, even with no quiet list" with scenarios {
+  with_tool(() => {
+    output = run_show([an_hour("ann", [24_000, 24_000] + zeros(13))])
+    expect output.exit_code == 1 and output.stderr == warning_for("ann", speech_advice)
+    expect jumps(output) == ["host_gap 23028000..23052000 in 17280001..28800000 halfway"]
+    expect summaries(output) == [
+      Summary {
+        concern: "in_speech",
+        segments: "late_start 0>120000, drift 23028000>23028000, host_gap 24000>0, "
+          + "drift 149748000>149748000",
+        errors: zeros(15),
+      },
+    ]
+  })
+}
+
+test "an unsure end doesn't let through a cut that it hides, even with no quiet list"
+    with scenarios {
+  with_tool(() => {
+    guest = an_hour("ann", zeros(6) + List.filled(7, -12_000) + [9600, 9600])
+    output = run_show([guest], "--allow-unsure-ends")
+    expect output.exit_code == 1 and output.stderr == warning_for("ann", speech_advice)
+    expect jumps(output) == ["host_gap 69114000..69126000 in 63360001..74880000 halfway"]
+    expect summaries(output) == [
+      Summary {
+        concern: "unsure_end",
+        segments: "late_start 0>96000, drift 69114000>69114000, host_gap 12000>0, "
+          + "drift 103674000>103674000, early_end 0>12000",
+        errors: zeros(13) + [-21_600, -21_600],
+      },
+    ]
+  })
+}
