@@ -19,6 +19,7 @@ pub spec fn is_plan_for(plan: GuestPlan, guest: Guest, host: Host, tolerance: In
     and has_due_concern(plan, guest, host, tolerance)
     and (plan.concern is not none or needs_no_listener(plan, guest, host))
     and (plan.concern is not none or spares_speech(plan, guest, host))
+    and (plan.concern is not none or cuts_only_quiet(plan, guest, host))
     and (plan.concern is some(:poor_fit | :lasting_error) or flanks_its_misses(plan, tolerance))
 }
 
@@ -60,7 +61,20 @@ pub spec fn is_flanked(
 
 // What exit code 0 promises of a plan, with any options.
 pub spec fn is_safe_unheard(plan: GuestPlan, guest: Guest, host: Host) -> Bool {
-  needs_no_listener(plan, guest, host) and spares_speech(plan, guest, host)
+  needs_no_listener(plan, guest, host)
+    and spares_speech(plan, guest, host)
+    and cuts_only_quiet(plan, guest, host)
+}
+
+// Whatever it's called, no skip in the middle of the track takes a sample that the guest didn't
+// list as quiet. A guest with no list has listed none.
+spec fn cuts_only_quiet(plan: GuestPlan, guest: Guest, host: Host) -> Bool {
+  quiet = guest.quiet else []
+  every gap in plan.segments {
+    if gap.action != :resample and gap.output_start > 0 and output_end(gap) < host.samples {
+      every sample in gap.guest_start..guest_end(gap) { is_quiet_sample(sample, quiet) }
+    }
+  }
 }
 
 // Whatever it's called, no skip in the middle of the track takes a sample of speech, and no silence
