@@ -1,7 +1,7 @@
 # Notes
 
 ## Open questions
-- Should `--allow-unsure-ends` let through a guest who also has a long jump, an odd drift or a jump in speech? Their `concern` is `unsure_end`, since that comes first, so the ticket says that they exit with 0. But rules 6 and 8 say that they don't, and the ticket doesn't name those rules. So for now such a guest still gets a warning and exit code 1.
+None.
 
 ## Rules that must always hold
 1. My corrected track is exactly as long as planned: its segments are whole samples, and they add up with no gap or overlap.
@@ -16,11 +16,12 @@
 10. `--allow-unsure-ends` never changes the plan that's printed.
 11. With `--allow-unsure-ends`, if my `concern` is anything but `unsure_end`, I still get its warning and exit code 1.
 12. If three of my matches in a row are missed, the plan exits with 0 only if one `resample` segment is in step on both sides of them.
+13. No plan that exits with 0 cuts audio in the middle of my track, unless I listed it as quiet.
 
 ## Other rules
 - The spec's "several" matches are three, at different places in the guest's recording.
 - The planned length is the host's, at the host's sample rate. Guest audio from before the host started or after the host stopped is listed as skipped.
-- Where the host lacks audio that the guest has, the plan cuts that much of the guest's, on the same evidence as a dropout. That keeps the guest in step, but it may cut speech.
+- Where the host lacks audio that the guest has, the plan cuts that much of the guest's, on the same evidence as a dropout. That keeps the guest in step, but it may cut speech, so it gives a warning unless it's in a quiet span.
 - Each guest has one rate, even if their clock changes speed.
 - A false jump is worse than a missed one. So where the noise is near the tolerance, a dropout of less than twice the tolerance is usually missed.
 - A guest needs at least one match, and a name that no other guest has. A match outside either recording is refused, and so is a sample rate of 0 or one that doesn't fit in 32 bits. Unknown JSON fields are ignored.

@@ -75,7 +75,7 @@ A guest has one `concern` at most, which is the first of these that applies. Eac
 | `unsure_end` | The first two matches, or the last two, are missed, and the shift that would put one in step would do for the other. That end may be out of step, but two matches can't confirm a jump. |
 | `long_jump` | A `dropout` or a `host_gap` lasts over a second. It may be real, but someone should listen. Silences and skips at the ends of the track don't count. |
 | `odd_drift` | `drift_ppm`, as printed, is over 200 or under -200. Lost audio may have passed for drift, or a sample rate may be wrong. |
-| `in_speech` | The guest has a `quiet` list, even an empty one, and a jump is placed `halfway`. |
+| `in_speech` | A `host_gap` is placed `halfway`, whether or not the guest has a `quiet` list. Or a `dropout` is, and the guest has that list, even an empty one. |
 
 A match is missed if it's `off` or `skipped`. Matches are taken in the order of the guest's recording, and a repeat counts once. One that's skipped within the tolerance of the cut, in both recordings, isn't counted at all.
 
@@ -93,14 +93,14 @@ The program isn't told how much will be trimmed. So where matches are far apart,
 ## Limits
 These can all give a wrong plan that exits with 0:
 
-- A false jump of a second or less, such as from a few bad matches that agree.
+- A false dropout of a second or less, or a false cut that short in a quiet span. The matches can't always tell a false jump from a true one. A few bad matches that agree can cause one, and so can several small dropouts, matches that are rounded to frames, or noise of half the tolerance.
 - Where the matches suit two plans about equally, either is a guess. With few matches, or matches in clusters, one bad match can tip the choice, and so hide a dropout or favor a false jump.
 - A dropout that passes for drift within 200 ppm, as one between tight clusters of matches can.
 - A dropout beyond which there's only a single match toward either end, or two that disagree. They look like bad matches, so that end stays out of step.
 - A quiet place, or one of several splices, is a guess at where the audio was lost. Speech between it and the real loss stays out of step.
 - With `--allow-unsure-ends`, an end that's out of step for longer than what's trimmed.
 
-Noise near the tolerance, or a clock that wanders by about as much, can cause false jumps. With twenty matches or fewer, such noise gives one in a few plans out of a hundred, and such a clock often does. The remedy for both is a wider `--tolerance`.
+Noise near the tolerance, or a clock that wanders by about as much, can cause false jumps. With twenty matches or fewer, such noise gives one in a few plans out of a hundred, and such a clock often does. The remedy for both is a wider `--tolerance`. For matches that are rounded to frames, make it a whole frame or more.
 
 ## What's proved
 Python proposes a rate and jumps, and Stet lays out the samples and decides which jumps stand. The proofs show that a plan keeps the rules below, and not that its drift and jumps are the true ones. Here, a stretch is a `resample` segment, and speech is whatever `quiet` doesn't list.
@@ -116,7 +116,7 @@ Whatever Python proposes, these hold of every plan that's printed. [src/rules.st
 - A guest has a concern just when one of the six applies, and it's the first that does.
 - A plan with no concern has a `drift_ppm` from -200 to 200, and no silence or skip of over a second in the middle of the track.
 - Jumps alone have a `window` and `placed`. Each is inside its window, and is where `placed` says.
-- If a guest has `quiet` and no concern, no speech is cut in the middle of the track, and no silence there interrupts speech except on a splice.
+- A plan with no concern cuts nothing in the middle of the track but what the guest listed as quiet. If they have `quiet`, no silence there interrupts speech except on a splice.
 
 Python never sees `quiet` or `splices`. Given the same answer from it:
 
@@ -136,7 +136,7 @@ And of the command:
 - The tolerance is the one that you gave, rounded up at the host's sample rate. Python, the jumps, the statuses and the concerns all use it.
 - Once a plan has been written, standard output holds just its JSON. `--allow-unsure-ends` has no part in making it.
 - The exit code is then 1 if any guest is due a warning, and 0 if none is. A guest is due one if they have a concern, unless you gave `--allow-unsure-ends` and `unsure_end` is the only one that applies.
-- With or without that option, a plan that exits with 0 has every `drift_ppm` from -200 to 200, and no silence or skip of over a second in the middle of a track. For a guest with `quiet`, no jump cuts speech, or interrupts it except on a splice.
+- With or without that option, a plan that exits with 0 has every `drift_ppm` from -200 to 200, and no silence or skip of over a second in the middle of a track. It cuts nothing there but what's listed as quiet. For a guest with `quiet`, no silence there interrupts speech except on a splice.
 - With the option, a guest whose `concern` is `unsure_end` is due a warning only if their plan breaks the rule just above.
 - With or without it, where three matches in a row are missed in a plan that exits with 0, one stretch is in step on both sides of them.
 

@@ -59,8 +59,8 @@ fn run(options: Options) -> u8 {
     }
   }
 
-  // With any options, exit code 0 means no long jump, no odd drift and no jump in speech. Nor does
-  // any guest have a concern, other than an unsure end that the user allowed.
+  // With any options, exit code 0 means no long jump, no odd drift, no jump in speech and no cut of
+  // anything but quiet. Nor does any guest have a concern, other than an unsure end that's allowed.
   claim if succeeds and result == 0 {
     every plan.for_episode(given, _) returned made {
       every i, guest in given.guests {

@@ -220,7 +220,7 @@ fn with_jump(name: Str, dropout: Size = 0, host_gap: Size = 0) -> Guest {
   ten_minutes(name, pairs[..3] + later, 44_100)
 }
 
-test "a jump of exactly a second passes, and one that's a sample longer doesn't" with scenarios {
+test "a jump of exactly a second isn't long, and one that's a sample longer is" with scenarios {
   with_tool(() => {
     output = run_episode([
       with_jump("ann", dropout: 48_000),
@@ -231,7 +231,7 @@ test "a jump of exactly a second passes, and one that's a sample longer doesn't"
 
     expect output.exit_code == 1 and output.stderr.contains("dan")
     plans = summaries(output)
-    expect plans.map(each => each.concern) == ["", "long_jump", "", "long_jump"]
+    expect plans.map(each => each.concern) == ["", "long_jump", "in_speech", "long_jump"]
     expect plans.all(each => each.drift_ppm == 0.0 and each.errors == zeros(6))
     expect plans.map(each => each.segments) == [
       "drift 7717500>8400000, dropout 0>48000, drift 18698400>20352000, after_host 44100>0",
@@ -381,7 +381,7 @@ test "a jump's two fields come last, and no other segment has them" with scenari
   })
 }
 
-test "a jump in speech is a concern only with a quiet list, and comes after the others"
+test "a dropout in speech is a concern only with a quiet list, and comes after the others"
     with scenarios {
   with_tool(() => {
     pairs = spaced(zeros(3) + List.filled(3, 9600), (2_000_000, 2_001_000))
@@ -394,9 +394,7 @@ test "a jump in speech is a concern only with a quiet list, and comes after the 
     ])
 
     expect output.exit_code == 1
-    expect output.stderr.lines()[0]
-      == "driftplan: check the plan for \"ann\": "
-        + "listen to the jumps that are placed halfway, since they fall in speech"
+    expect output.stderr.starts_with(warning_for("ann", speech_advice))
     expect summaries(output).map(each => each.concern) == ["in_speech", "", "", "", "odd_drift"]
     expect jumps(output) == [
       "host_gap 7717500..7717941 in 6615001..8820441 halfway",
@@ -636,6 +634,7 @@ fn warning_for(name: Str, advice: Str) -> Text {
 }
 
 const jump_advice = "listen where it inserts or cuts over a second in the middle of the track"
+const speech_advice = "listen to the jumps that are placed halfway, since they may fall in speech"
 
 test "an unsure end is let through only with the option, and stays in the plan" with scenarios {
   with_tool(() => {
@@ -762,7 +761,10 @@ test "an unsure end doesn't let through a long jump that it hides" with scenario
 
     expect summaries(output).all(each => each.concern == "unsure_end")
     expect output.exit_code == 1
-    expect output.stderr == warning_for("bob", jump_advice) + warning_for("dan", jump_advice)
+    expect output.stderr
+      == warning_for("bob", jump_advice)
+        + warning_for("cat", speech_advice)
+        + warning_for("dan", jump_advice)
   })
 }
 
@@ -794,8 +796,8 @@ test "an unsure end doesn't let through a jump in speech that it hides" with sce
 
     expect summaries(output).all(each => each.concern == "unsure_end")
     expect output.exit_code == 1
-    advice = "listen to the jumps that are placed halfway, since they fall in speech"
-    expect output.stderr == warning_for("ann", advice) + warning_for("dan", advice)
+    expect output.stderr
+      == ["ann", "cat", "dan"].map(name => warning_for(name, speech_advice)).join("")
   })
 }
 
@@ -953,8 +955,6 @@ test "one bad match among clusters leaves the plan as it is without it" with sce
     ]
   })
 }
-
-const speech_advice = "listen to the jumps that are placed halfway, since they may fall in speech"
 
 test "a cut that's placed halfway gets a warning, even with no quiet list" with scenarios {
   with_tool(() => {

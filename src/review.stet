@@ -16,7 +16,7 @@ pub table Concern | message: Str {
   unsure_end      | "listen to the ends, since the first or last two matches are off together"
   long_jump       | "listen where it inserts or cuts over a second in the middle of the track"
   odd_drift       | "the drift is over 200 ppm, so look for lost audio or a wrong sample rate"
-  in_speech       | "listen to the jumps that are placed halfway, since they fall in speech"
+  in_speech       | "listen to the jumps that are placed halfway, since they may fall in speech"
 }
 
 // A real clock seldom drifts more, but a dropout between clusters of matches can look as if it did.
@@ -62,7 +62,7 @@ pub fn correction_concern(
 ) -> Concern? {
   if segments.any(each => is_long_jump(each, nominal)) { return :long_jump }
   if not (-max_drift_ppm <= drift_ppm <= max_drift_ppm) { return :odd_drift }
-  if knows_speech and segments.any(each => each.placed == :halfway) { return :in_speech }
+  if segments.any(each => may_be_in_speech(each, knows_speech)) { return :in_speech }
 
   none
 }
@@ -241,4 +241,10 @@ fn is_long_jump(segment: Correction, nominal: Rate) -> Bool {
     :host_gap => segment.guest_samples > nominal.guest
     else => false
   }
+}
+
+// The matches can't always tell a false cut from a true one, so a cut needs a listener unless it's
+// known to take only quiet. A silence loses nothing that was recorded.
+fn may_be_in_speech(segment: Correction, knows_speech: Bool) -> Bool {
+  segment.placed == :halfway and (knows_speech or segment.reason == :host_gap)
 }

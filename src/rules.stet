@@ -347,7 +347,8 @@ spec fn due_correction_concern(
     :long_jump
   } else if not (-200.0 <= drift_ppm <= 200.0) {
     :odd_drift
-  } else if knows_speech and segments.any(each => each.placed == :halfway) {
+  } else if segments.any(each => each.reason == :host_gap and each.placed == :halfway)
+      or (knows_speech and segments.any(each => each.placed == :halfway)) {
     :in_speech
   } else {
     none
