@@ -989,3 +989,46 @@ test "an unsure end doesn't let through a cut that it hides, even with no quiet 
     ]
   })
 }
+
+// The host lacks the guest's audio from 100 s to 130 s. The `good` matches are exact.
+fn with_host_gap(name: Str, good: Size, bad: [Match]) -> Guest {
+  matches = List.filled_by(good, i => Match {
+    host: (10 * i + 7) * 48_000,
+    guest: (10 * i + if i < 10 { 5 } else { 35 }) * 48_000,
+  })
+
+  Guest { name, sample_rate: 48_000, samples: (10 * good + 30) * 48_000, matches: matches + bad }
+}
+
+// Ann's bad match has the offset from before the gap, and Bob's has the one from after it.
+test "one bad match inside a host gap is skipped, and leaves the plan as it is" with scenarios {
+  with_tool(() => {
+    good = each(27, 357)
+    guests = [
+      with_host_gap("ann", good, [Match { host: 131 * 48_000, guest: 129 * 48_000 }]),
+      with_host_gap("bob", good, [Match { host: 73 * 48_000, guest: 101 * 48_000 }]),
+      with_host_gap("cat", good, []),
+    ]
+
+    output = run_show(guests, host_samples: (10 * good + 2) * 48_000)
+    expect jumps(output)
+      == List<Text>.filled(3, "host_gap 4800000..6240000 in 4560001..6480000 halfway")
+    expect output.exit_code == 1
+    expect output.stderr == guests.map(guest => warning_for(guest.name, jump_advice)).join("")
+    rest = (good - 10) * 480_000
+    true_plan = Summary {
+      concern: "long_jump",
+      segments: "late_start 0>96000, drift 4800000>4800000, host_gap 1440000>0, "
+        + "drift {rest}>{rest}",
+      errors: zeros(good),
+    }
+
+    expect summaries(output) == [
+      Summary { ..true_plan, errors: zeros(good) + [-1_392_000] },
+      Summary { ..true_plan, errors: zeros(good) + [1_392_000] },
+      true_plan,
+    ]
+    plans = json.decode<plan.Plan>(output.stdout).guests
+    expect plans[..2].all(each => each.matches[good].status == :skipped)
+  })
+}
