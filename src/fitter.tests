@@ -285,6 +285,39 @@ test "of groups that are out of order, those with the most matches between them 
   expect jumps(before + List.filled(4, 15_000_000) + few + after) == [(22, 9000), (27, 20_000)]
 }
 
+// The host lacks the guest's audio in up to three gaps, which have four or more good matches on
+// each side. Each gap has a bad match inside it, which has the offset from one side of the gap and
+// is out of order with the other.
+test "a bad match inside a host gap changes nothing, whichever side it agrees with" {
+  var rng = random.new(u64(each(0..200)))
+  var good = List<Match>(), bad = List<Match>(), host = 60_000_000, guest = 0
+  gaps = rng.between(1, 3)
+  for side in 0..=gaps {
+    for _ in 0..rng.between(4, 20) {
+      host += 1_000_100
+      guest += 1_000_000
+      good.push(Match { host, guest })
+    }
+
+    if side == gaps { break }
+    ticks = rng.between(200, 5000)
+    depth = rng.between(101, ticks + 49)
+    bad.push(
+      if rng.below(2) == 0 {
+        Match { host: host + depth * 10_001, guest: guest + depth * 10_000 }
+      } else {
+        Match { host: host + (100 - depth) * 10_001, guest: guest + (ticks + 100 - depth) * 10_000 }
+      }
+    )
+
+    guest += ticks * 10_000
+  }
+
+  true_fit = fit(good)
+  expect true_fit.rate == slow_clock and true_fit.jumps.size == gaps
+  expect fit(good + bad) == true_fit
+}
+
 test "matches that are out of order by no more than the tolerance may both be right" {
   expect fit(drifting([0, 0, 0, 0, 0] + List.filled(3, -1_000_100 - 240))).jumps.size == 1
   expect fit(drifting([0, 0, 0, 0, 0] + List.filled(3, -1_000_100 - 241))).jumps.size == 0
