@@ -31,6 +31,7 @@ None.
 - With 30 matches or fewer, the plan is the one without a match if that's clearly better even counting the match as bad, and has all the others within half the tolerance. Only the three matches that are most out of line are tried.
 - A jump, or several in a row, that's undone within nine matches is taken for bad matches, unless they're as many as those on both sides together. It takes two agreeing matches to undo one.
 - Bursts of up to nine matches, each undone by two good ones or more, are bad matches however close together they come, so long as the good ones outnumber them all. The good ones are those with the offset that the bursts interrupt, and the first burst needs two of them before it.
+- Where two groups of matches meet out of order, the fewest matches that put them in order are taken for bad. That's one match, or up to nine if they're under half of each group. In a tie, the choice that leaves the widest window wins. But none is taken if one of the choices would leave the jump too few matches.
 - If the groups of matches that are left could all be right only with audio out of order, the plan keeps the groups that fit in order and have the most matches.
 - The tolerance is rounded up to whole samples at the host's rate.
 - A match in skipped audio has its error measured from the cut.

@@ -127,8 +127,7 @@ class Candidate:
     def __init__(self, points, rate, nominal, tolerance, leeway):
         self.rate = rate
         scaled_tolerance, scaled_leeway = tolerance * rate.denominator, leeway * rate.denominator
-        offsets = [host * rate.denominator - guest * rate.numerator for guest, host in points]
-        self.runs, bursts = lasting_runs(find_runs(points, offsets, scaled_leeway), scaled_leeway, tolerance)
+        self.runs, bursts = lasting_runs(points, rate, scaled_leeway, tolerance)
 
         # A burst costs less than keeping it would, or a wrong rate could win by making it look real.
         self.cost = (
@@ -217,13 +216,23 @@ def resumes_soon(run, old_run, next_offsets, leeway):
     return agreeing(run.offset()) >= AGREEING_MATCHES and not agreeing(median_low(old_run.offsets[-RECENT_MATCHES:]))
 
 
-def lasting_runs(runs, scaled_leeway, tolerance):
+def lasting_runs(points, rate, scaled_leeway, tolerance):
     """Returns the runs that have real jumps between them, and those that were only bursts of bad matches."""
-    # Bursts go first, so that one can't outvote the good matches on just one side of it.
-    runs, bursts = join_runs(runs, scaled_leeway)
 
-    # Two matches can't confirm a jump, so they stand only if they were joined to others.
-    runs[1:] = [run for run in runs[1:] if run.places() >= CONFIRMATIONS]
+    def confirmed_runs(matches):
+        offsets = [host * rate.denominator - guest * rate.numerator for guest, host in matches]
+        (first, *later), bursts = join_runs(find_runs(matches, offsets, scaled_leeway), scaled_leeway)
+
+        # Two matches can't confirm a jump, so they stand only if they were joined to others.
+        return [first] + [run for run in later if run.places() >= CONFIRMATIONS], bursts
+
+    # Bursts go first, so that one can't outvote the good matches on just one side of it.
+    runs, bursts = confirmed_runs(points)
+
+    # A match that's out of order may have cut the next run short, so this starts again without it.
+    if bad := {point for pair in pairwise(runs) for point in few_out_of_order(*pair, tolerance)}:
+        runs, bursts = confirmed_runs([point for point in points if point not in bad])
+
     runs, more_bursts = join_runs(most_in_order(runs, tolerance), scaled_leeway)
     return runs, bursts + more_bursts
 
@@ -274,6 +283,27 @@ def burst_length(runs, after, backing, leeway):
         if matches < len(before.points) + len(after.points) + backing and before.continues_in(after, leeway):
             return count
     return 0
+
+
+def few_out_of_order(before, after, tolerance):
+    """Returns the fewest matches, where two runs meet, without which the host's time runs forward.
+
+    In a tie, it leaves the most room for the cut. It returns none if a whole run is in doubt: if they'd be
+    several and half of either run, or if the jump might be left with too few matches to stand.
+    """
+    shorter = min(len(before.points), len(after.points))
+    for count in range(min(max(2, (shorter + 1) // 2), LASTING_MATCHES)):
+        # Each choice is where `before` would end and where `after` would start.
+        rooms = {
+            (end, start): after.points[start].host + tolerance - before.points[end - 1].host
+            for start, end in enumerate(range(len(before.points) - count, len(before.points) + 1))
+        }
+        if choices := [choice for choice, room in rooms.items() if room >= 0]:
+            if any(end < AGREEING_MATCHES or len(after.points) - start < CONFIRMATIONS for end, start in choices):
+                break
+            end, start = max(choices, key=rooms.get)
+            return before.points[end:] + after.points[:start]
+    return []
 
 
 class Chain(NamedTuple):

@@ -318,6 +318,36 @@ test "a bad match inside a host gap changes nothing, whichever side it agrees wi
   expect fit(good + bad) == true_fit
 }
 
+// The host lacks 3,000,000 samples between the first `before` good matches and the next `after`.
+// The bad ones have the offset from before the gap, and are at `depths` past the last good match.
+fn fit_with_gap(before: Size, after: Size, depths: [Size]) -> Fit {
+  good = drifting(List.filled(before + 3, 0) + List.filled(after, -3_000_300))
+  last = good[before - 1]
+  bad = depths.map(depth => Match {
+    host: last.host + depth / 10_000 * 10_001,
+    guest: last.guest + depth,
+  })
+
+  fit(good[..before] + bad + good[before + 3..])
+}
+
+test "a few bad matches inside a host gap change nothing, unless they're half of one side" {
+  depths: List<Size> = [3_200_000, 3_400_000]
+  expect fit_with_gap(2, 3, depths[..1]) == fit_with_gap(2, 3, [])
+  expect fit_with_gap(9, 5, depths) == fit_with_gap(9, 5, [])
+  expect fit_with_gap(9, 4, depths).jumps == []
+}
+
+test "a bad match that's out of order is left out even if it comes after the gap" {
+  expect fit_with_gap(40, 9, [each(4_200_000, 5_200_000)]) == fit_with_gap(40, 9, [])
+}
+
+// Leaving out either the bad match or the first good one after the gap would put the rest in order.
+test "if either of two matches could be the bad one, a jump has to stand without each" {
+  expect fit_with_gap(9, 4, [1_500_000]) == fit_with_gap(9, 4, [])
+  expect fit_with_gap(9, 3, [1_500_000]).jumps == []
+}
+
 test "matches that are out of order by no more than the tolerance may both be right" {
   expect fit(drifting([0, 0, 0, 0, 0] + List.filled(3, -1_000_100 - 240))).jumps.size == 1
   expect fit(drifting([0, 0, 0, 0, 0] + List.filled(3, -1_000_100 - 241))).jumps.size == 0
