@@ -416,7 +416,8 @@ def without_each_suspect(points, tolerance):
     def roughness(matches):
         return sum(distances_from_neighbors(matches))
 
-    straighter = roughness(points) - tolerance
+    # A match at either end only bends the line for its one neighbor, by half of its error.
+    straighter = roughness(points) - tolerance // 2
     rests = sorted((points[:at] + points[at + 1 :] for at in range(len(points))), key=roughness)
     return [rest for rest in rests[:SUSPECTS] if roughness(rest) < straighter]
 

@@ -90,6 +90,16 @@ test "one bad match among clusters adds no jump, and rarely hides one" {
   expect hidden <= 2
 }
 
+test "a bad first match doesn't hide a small dropout among clusters" {
+  good = [61, 62, 120, 121, 122, 150, 151].map(tick => Match {
+    guest: tick * 480_000,
+    host: 5000 + tick * 480_000 + if tick < 122 { 0 } else { 480 },
+  })
+
+  bad = Match { guest: 60 * 480_000, host: 5000 + 60 * 480_000 + each(-480, 480) }
+  expect fit([bad] + good) == fit(good) and jump_sizes(fit(good)) == [480]
+}
+
 test "the order of the matches doesn't matter, and nor do repeats" {
   matches = drifting([0, 0, 9000, 0, 0])
   expect fit(matches.reversed() + List.filled(9, matches[2])) == only_drift
