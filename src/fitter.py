@@ -95,11 +95,11 @@ class Run:
 
         Either middle offset will do. In a run of two, one of them may be a lone bad match.
         """
-        return any(
-            abs(middle(self.offsets[-count:]) - median_low(later.offsets[:count])) <= leeway
-            for count in (CONFIRMATIONS, EDGE_MATCHES)
-            for middle in (median_low, median_high)
-        )
+        for count in (CONFIRMATIONS, EDGE_MATCHES):
+            edge, level = self.offsets[-count:], median_low(later.offsets[:count])
+            if abs(median_low(edge) - level) <= leeway or abs(median_high(edge) - level) <= leeway:
+                return True
+        return False
 
     def slides_into(self, later):
         """Whether a ramp fits the matches around the boundary twice as well as a step does."""
@@ -193,8 +193,8 @@ def find_runs(points, offsets, leeway):
                 if (
                     places >= CONFIRMATIONS
                     or not runs
-                    or burst_length(runs, run, inf, leeway)
                     or resumes_soon(run, runs[-1], offsets[at + 1 : at + LASTING_MATCHES + AGREEING_MATCHES], leeway)
+                    or burst_length(runs, run, inf, leeway)
                 ):
                     runs.append(run)
                     strays.clear()
