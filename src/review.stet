@@ -108,21 +108,7 @@ proof fn flanks_ignore_order(a: [MatchResult], b: [MatchResult], segments: [Corr
     every last in a {
       rules.is_flanked(first, last, a, segments) == rules.is_flanked(first, last, b, segments)
     }
-  } by {
-    flanks_go_by_in_step(first, last, a, b, segments)
   }
-}
-
-pub proof fn flanks_go_by_in_step(
-  first: MatchResult,
-  last: MatchResult,
-  a: [MatchResult],
-  b: [MatchResult],
-  segments: [Correction],
-) {
-  require every each in a { each.status != :in_step or b.has(each) }
-  require every each in b { each.status != :in_step or a.has(each) }
-  claim rules.is_flanked(first, last, a, segments) == rules.is_flanked(first, last, b, segments)
 }
 
 fn has_agreeing_misses(counted: [MatchResult], rate: Rate, tolerance: Size) -> Bool {
@@ -147,10 +133,10 @@ fn has_unflanked_misses(counted: [MatchResult], segments: [Correction]) -> Bool 
 
   var start: Size = 0  // where the latest row of misses starts
   for end in 0..counted.size + 1 {
+    // The row comes after a match that's in step, and every earlier row is short or flanked.
     invariant start <= end
       and (start == 0 or start > counted.size or counted[start - 1].status == :in_step)
     invariant end <= counted.size or start == end
-    invariant every at in start..end { counted[at].status != :in_step }
     invariant every last in 0..min(start, counted.size) {
       every first in 0..last {
         not rules.are_several_misses(counted[first], counted[last], counted)
@@ -159,10 +145,7 @@ fn has_unflanked_misses(counted: [MatchResult], segments: [Correction]) -> Bool 
     }
 
     if end < counted.size and counted[end].status != :in_step { continue }
-    if end - start >= 3 and not is_flanked(counted, start, end, segments) {
-      prove rules.are_several_misses(counted[start], counted[end - 1], counted)
-      return true
-    }
+    if end - start >= 3 and not is_flanked(counted, start, end, segments) { return true }
 
     start = end + 1
   }

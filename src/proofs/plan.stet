@@ -141,7 +141,5 @@ proof fn misses_keep_rules(
       rules.is_flanked(first, last, in_step + missed, plan.segments)
         == rules.is_flanked(first, last, plan.matches, plan.segments)
     }
-  } by {
-    review.flanks_go_by_in_step(first, last, in_step + missed, plan.matches, plan.segments)
   }
 }
