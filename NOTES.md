@@ -1,7 +1,7 @@
 # Notes
 
 ## Open questions
-None.
+- Should rule 4 allow for a guess? It says that one bad match never causes a jump, but the owner accepts that either plan is a guess where the matches suit two about equally. For now the rule stands as written, and README.md gives that limit. A cut from such a guess warns unless it's in a quiet span, but a dropout may not.
 
 ## Rules that must always hold
 1. My corrected track is exactly as long as planned: its segments are whole samples, and they add up with no gap or overlap.

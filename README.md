@@ -149,6 +149,7 @@ As the program runs, it checks that Python's numbers are in range. Outside the l
 - Finding the right drift and jumps, and that a jump is halfway without the lists.
 - That a jump takes the best place in its window, that a dropout keeps its exact length, and that as few jumps as possible stay halfway. A slow model tries every place.
 - That one bad match, short bursts of them or noise doesn't cause a jump. The proof only says that three matches need it. Noise near the tolerance, or a clock that changes speed, still can cause one (see [Limits](#limits)). So can one bad match, where the matches suit two plans about equally.
+- That a bad match inside a host gap leaves the plan as it is without it. If a good match could as well be the one that's out of order, the choice is a guess. And if the cut then has no matches to spare, the good ones on one side are missed.
 - That `drift_ppm` is the drift of the rate that was used. The proved limit of 200 is on the printed number.
 - That each warning reaches standard error, and names the right guest and concern.
 - Reading the input and the options, the JSON's field names, the error messages, and exit codes 2 and 3.
