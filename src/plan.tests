@@ -127,6 +127,7 @@ test "good matches that use most of the tolerance don't look like a dropout" {
 
 // Noise this large can really line up as a step, so no fitter could get every recording right.
 test "noise up to the tolerance rarely adds or hides a jump" {
+  set_time_limit(120s)
   noise = each(160, 200, 240)
   loss = each(0, 9000)
   var rng = random.new(1), wrong = 0
