@@ -3,6 +3,10 @@
 At the right rate, every good match has the same offset, `host - guest * rate`, until audio is
 lost and the offset jumps. So this tries several rates, groups the matches into runs of one offset
 at each, and keeps the rate that explains them best. All of its arithmetic is exact.
+
+`tolerance` and `leeway` are always in the host's samples. At a given rate, offsets are multiplied by
+the rate's denominator, and so are `scaled_tolerance` and `scaled_leeway`. That keeps them whole,
+which is many times quicker than a Fraction for each match.
 """
 from __future__ import annotations
 
@@ -20,9 +24,11 @@ from stet import Fit, Jump, Match, Rate
 # The largest term that a Rate can hold.
 MAX_TERM = 1 << 56
 
-# A fit's cost is counted in bad matches. Real clocks are close to their nominal rates, so drift
-# has a cost too: one bad match for each 1,000 ppm. That's capped below two, so that three matches
-# can establish any rate, but two can't.
+# A fit's cost is counted in bad matches.
+BAD_MATCH_COST = 1
+
+# Real clocks are close to their nominal rates, so drift has a cost too: one bad match for each
+# 1,000 ppm. That's capped below two, so that three matches can establish any rate, but two can't.
 DRIFT_COST = 1000
 MAX_DRIFT_COST = Fraction(3, 2)
 
@@ -33,15 +39,16 @@ JUMP_COST = 2
 AGREEING_MATCHES = 2
 CONFIRMATIONS = 3
 
-# A jump that's undone after fewer matches than this was a burst of bad matches.
-LASTING_MATCHES = 10
+# The most matches in a row that may be a burst of bad ones. Any more are a lasting jump.
+LONGEST_BURST = 9
 
 # A new match is compared with this many of the latest, so a clock that wanders slowly doesn't seem
 # to jump.
 RECENT_MATCHES = 5
 
-# The most matches by which the end of one run is compared with the start of the next.
-EDGE_MATCHES = 25
+# The end of one run is compared with the start of the next by each of these numbers of matches. A
+# few see past a wandering clock, and many see past noise.
+EDGE_WIDTHS = (3, 25)
 
 # Evenly spread noise covers about this many times a match's mean distance from its neighbors' line.
 NOISE_RANGE = Fraction(10, 3)
@@ -90,14 +97,14 @@ class Run:
         self.points += later.points
         self.offsets += later.offsets
 
-    def continues_in(self, later, leeway):
-        """A few matches at the boundary see past a wandering clock, and many see past noise.
+    def continues_in(self, later, scaled_leeway):
+        """Whether the two runs have the same offset where they meet.
 
         Either middle offset will do. In a run of two, one of them may be a lone bad match.
         """
-        for count in (CONFIRMATIONS, EDGE_MATCHES):
-            edge, level = self.offsets[-count:], median_low(later.offsets[:count])
-            if abs(median_low(edge) - level) <= leeway or abs(median_high(edge) - level) <= leeway:
+        for width in EDGE_WIDTHS:
+            edge, level = self.offsets[-width:], median_low(later.offsets[:width])
+            if abs(median_low(edge) - level) <= scaled_leeway or abs(median_high(edge) - level) <= scaled_leeway:
                 return True
         return False
 
@@ -118,11 +125,7 @@ class Run:
 
 
 class Candidate:
-    """The matches as one rate explains them.
-
-    Offsets, the tolerance and the leeway are multiplied by the rate's denominator. That keeps them
-    whole, which is many times quicker than a Fraction for each match.
-    """
+    """The matches as one rate explains them."""
 
     def __init__(self, points, rate, nominal, tolerance, leeway):
         self.rate = rate
@@ -138,8 +141,8 @@ class Candidate:
 
     def count_within(self, samples):
         """Returns how many matches are no further than this from their run's offset."""
-        limit = samples * self.rate.denominator
-        return sum(abs(offset - run.offset()) <= limit for run in self.runs for offset in run.offsets)
+        scaled_limit = samples * self.rate.denominator
+        return sum(abs(offset - run.offset()) <= scaled_limit for run in self.runs for offset in run.offsets)
 
     def host_offset(self, run):
         return round(Fraction(run.offset(), self.rate.denominator))
@@ -172,7 +175,7 @@ def leeway_for(points, tolerance):
     return min(max(tolerance, noise_range), 2 * tolerance)
 
 
-def find_runs(points, offsets, leeway):
+def find_runs(points, offsets, scaled_leeway):
     """Starts a new run where several matches agree with each other, and none between them with the old run.
 
     Two will do on either side of what may be a burst.
@@ -180,21 +183,21 @@ def find_runs(points, offsets, leeway):
     runs = []
     strays = deque(maxlen=STRAY_MATCHES)
     for at, (point, offset) in enumerate(zip(points, offsets)):
-        if runs and abs(offset - median_low(runs[-1].offsets[-RECENT_MATCHES:])) <= leeway:
+        if runs and abs(offset - median_low(runs[-1].offsets[-RECENT_MATCHES:])) <= scaled_leeway:
             runs[-1].points.append(point)
             runs[-1].offsets.append(offset)
             strays.clear()
         elif not runs or point.guest > runs[-1].points[-1].guest:
             strays.append((point, offset))
-            peers = [stray for stray in strays if abs(stray[1] - offset) <= leeway]
+            peers = [stray for stray in strays if abs(stray[1] - offset) <= scaled_leeway]
             places = len({peer.guest for peer, _ in peers})
             if places >= AGREEING_MATCHES:
                 run = Run([peer for peer, _ in peers], [agreed for _, agreed in peers])
                 if (
                     places >= CONFIRMATIONS
                     or not runs
-                    or resumes_soon(run, runs[-1], offsets[at + 1 : at + LASTING_MATCHES + AGREEING_MATCHES], leeway)
-                    or burst_length(runs, run, inf, leeway)
+                    or resumes_soon(run, runs[-1], offsets[at + 1 : at + 1 + LONGEST_BURST + AGREEING_MATCHES], scaled_leeway)
+                    or burst_length(runs, run, inf, scaled_leeway)
                 ):
                     runs.append(run)
                     strays.clear()
@@ -207,11 +210,11 @@ def find_runs(points, offsets, leeway):
     return [Run([points[offsets.index(middle)]], [middle])]
 
 
-def resumes_soon(run, old_run, next_offsets, leeway):
+def resumes_soon(run, old_run, next_offsets, scaled_leeway):
     """Whether enough of the next matches agree with the run to undo a jump, and none with the old run."""
 
     def agreeing(level):
-        return sum(abs(offset - level) <= leeway for offset in next_offsets)
+        return sum(abs(offset - level) <= scaled_leeway for offset in next_offsets)
 
     return agreeing(run.offset()) >= AGREEING_MATCHES and not agreeing(median_low(old_run.offsets[-RECENT_MATCHES:]))
 
@@ -237,15 +240,15 @@ def lasting_runs(points, rate, scaled_leeway, tolerance):
     return runs, bursts + more_bursts
 
 
-def join_runs(runs, leeway):
+def join_runs(runs, scaled_leeway):
     """Joins runs that have no real jump between them, and sets aside any burst that separates them."""
     kept, bursts = [], []
-    for run, backing in zip(runs, later_backing(runs, leeway)):
+    for run, backing in zip(runs, later_backing(runs, scaled_leeway)):
         while kept:
-            if kept[-1].continues_in(run, leeway) or kept[-1].slides_into(run):
+            if kept[-1].continues_in(run, scaled_leeway) or kept[-1].slides_into(run):
                 kept[-1].extend(run)
                 run = kept.pop()
-            elif count := burst_length(kept, run, backing, leeway):
+            elif count := burst_length(kept, run, backing, scaled_leeway):
                 bursts += kept[-count:]
                 del kept[-count:]
             else:
@@ -254,22 +257,22 @@ def join_runs(runs, leeway):
     return kept, bursts
 
 
-def later_backing(runs, leeway):
+def later_backing(runs, scaled_leeway):
     """Returns, for each run, by how many the later matches that agree with it outnumber the bursts among them."""
     backing = [0] * len(runs)
     for at in reversed(range(len(runs))):
         between = 0
         for later in range(at + 1, len(runs)):
-            if runs[at].continues_in(runs[later], leeway):
+            if runs[at].continues_in(runs[later], scaled_leeway):
                 backing[at] = max(0, len(runs[later].points) + backing[later] - between)
                 break
             between += len(runs[later].points)
-            if between >= LASTING_MATCHES:
+            if between > LONGEST_BURST:
                 break
     return backing
 
 
-def burst_length(runs, after, backing, leeway):
+def burst_length(runs, after, backing, scaled_leeway):
     """Returns how many of the last runs are only a burst of bad matches, which `after` undoes.
 
     The matches on both sides have to outnumber it, with `backing` more from beyond any later bursts.
@@ -277,10 +280,10 @@ def burst_length(runs, after, backing, leeway):
     matches = 0
     for count in range(1, len(runs)):
         matches += len(runs[-count].points)
-        if matches >= LASTING_MATCHES:
+        if matches > LONGEST_BURST:
             break
         before = runs[-count - 1]
-        if matches < len(before.points) + len(after.points) + backing and before.continues_in(after, leeway):
+        if matches < len(before.points) + len(after.points) + backing and before.continues_in(after, scaled_leeway):
             return count
     return 0
 
@@ -291,8 +294,11 @@ def few_out_of_order(before, after, tolerance):
     In a tie, it leaves the most room for the cut. It returns none if a whole run is in doubt: if they'd be
     several and half of either run, or if the jump might be left with too few matches to stand.
     """
-    shorter = min(len(before.points), len(after.points))
-    for count in range(min(max(2, (shorter + 1) // 2), LASTING_MATCHES)):
+    under_half = (min(len(before.points), len(after.points)) - 1) // 2
+
+    # One match can always be spared, and up to a burst of them if that's under half of each run.
+    most_to_spare = max(1, min(under_half, LONGEST_BURST))
+    for count in range(most_to_spare + 1):
         # Each choice is where `before` would end and where `after` would start.
         rooms = {
             (end, start): after.points[start].host + tolerance - before.points[end - 1].host
@@ -339,13 +345,13 @@ def most_in_order(runs, tolerance):
     return kept[::-1]
 
 
-def misfit(runs, match_count, tolerance):
-    """Adds up the errors, in tolerances. A bad match counts as one, however far off it is."""
-    total = (match_count - sum(len(run.points) for run in runs)) * tolerance
+def misfit(runs, match_count, scaled_tolerance):
+    """Adds up the cost of the errors. One of the tolerance or more costs a bad match, however far off it is."""
+    total = (match_count - sum(len(run.points) for run in runs)) * scaled_tolerance
     for run in runs:
         middle = run.offset()
-        total += sum(min(abs(offset - middle), tolerance) for offset in run.offsets)
-    return Fraction(total, tolerance)
+        total += sum(min(abs(offset - middle), scaled_tolerance) for offset in run.offsets)
+    return Fraction(BAD_MATCH_COST * total, scaled_tolerance)
 
 
 def median_rate(pairs):
@@ -429,7 +435,7 @@ def best_despite_a_bad_match(points, nominal, tolerance):
     one that's only noisy would narrow the leeway too far, so all of the rest have to be precise.
     """
     best = best_candidate(points, nominal, tolerance)
-    cost_to_beat = best.cost - 1 - CLEAR_SAVING
+    cost_to_beat = best.cost - BAD_MATCH_COST - CLEAR_SAVING
     for rest in without_each_suspect(points, tolerance):
         # Precise matches are far from their neighbors' line only on the two sides of a jump.
         fewest_jumps = (sum(distance > tolerance for distance in distances_from_neighbors(rest)) + 1) // 2
