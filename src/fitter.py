@@ -14,7 +14,7 @@ from bisect import bisect_left, bisect_right
 from collections import deque
 from fractions import Fraction
 from itertools import combinations, pairwise
-from math import ceil, inf
+from math import ceil
 from operator import attrgetter
 from statistics import median, median_high, median_low
 from typing import NamedTuple
@@ -176,10 +176,7 @@ def leeway_for(points, tolerance):
 
 
 def find_runs(points, offsets, scaled_leeway):
-    """Starts a new run where several matches agree with each other, and none between them with the old run.
-
-    Two will do on either side of what may be a burst.
-    """
+    """Starts a new run where several matches agree with each other, and none between them with the old run."""
     runs = []
     strays = deque(maxlen=STRAY_MATCHES)
     for at, (point, offset) in enumerate(zip(points, offsets)):
@@ -187,20 +184,22 @@ def find_runs(points, offsets, scaled_leeway):
             runs[-1].points.append(point)
             runs[-1].offsets.append(offset)
             strays.clear()
-        elif not runs or point.guest > runs[-1].points[-1].guest:
-            strays.append((point, offset))
-            peers = [stray for stray in strays if abs(stray[1] - offset) <= scaled_leeway]
-            places = len({peer.guest for peer, _ in peers})
-            if places >= AGREEING_MATCHES:
-                run = Run([peer for peer, _ in peers], [agreed for _, agreed in peers])
-                if (
-                    places >= CONFIRMATIONS
-                    or not runs
-                    or resumes_soon(run, runs[-1], offsets[at + 1 : at + 1 + LONGEST_BURST + AGREEING_MATCHES], scaled_leeway)
-                    or burst_length(runs, run, inf, scaled_leeway)
-                ):
-                    runs.append(run)
-                    strays.clear()
+            continue
+
+        # A new run has to start after the old one ends.
+        if runs and point.guest <= runs[-1].points[-1].guest:
+            continue
+
+        strays.append((point, offset))
+        peers = [stray for stray in strays if abs(stray[1] - offset) <= scaled_leeway]
+        places = len({peer.guest for peer, _ in peers})
+        if places < AGREEING_MATCHES:
+            continue
+
+        run = Run([peer for peer, _ in peers], [agreed for _, agreed in peers])
+        if not runs or places >= CONFIRMATIONS or may_border_burst(run, runs, offsets, at + 1, scaled_leeway):
+            runs.append(run)
+            strays.clear()
 
     if runs:
         return runs
@@ -208,15 +207,6 @@ def find_runs(points, offsets, scaled_leeway):
     # No two matches agree, so the middle one stands alone.
     middle = median_low(offsets)
     return [Run([points[offsets.index(middle)]], [middle])]
-
-
-def resumes_soon(run, old_run, next_offsets, scaled_leeway):
-    """Whether enough of the next matches agree with the run to undo a jump, and none with the old run."""
-
-    def agreeing(level):
-        return sum(abs(offset - level) <= scaled_leeway for offset in next_offsets)
-
-    return agreeing(run.offset()) >= AGREEING_MATCHES and not agreeing(median_low(old_run.offsets[-RECENT_MATCHES:]))
 
 
 def lasting_runs(points, rate, scaled_leeway, tolerance):
@@ -241,20 +231,54 @@ def lasting_runs(points, rate, scaled_leeway, tolerance):
 
 
 def join_runs(runs, scaled_leeway):
-    """Joins runs that have no real jump between them, and sets aside any burst that separates them."""
+    """Joins runs that have no real jump between them. Returns those, and the bursts that were in the way."""
     kept, bursts = [], []
     for run, backing in zip(runs, later_backing(runs, scaled_leeway)):
         while kept:
             if kept[-1].continues_in(run, scaled_leeway) or kept[-1].slides_into(run):
                 kept[-1].extend(run)
                 run = kept.pop()
-            elif count := burst_length(kept, run, backing, scaled_leeway):
-                bursts += kept[-count:]
-                del kept[-count:]
+            elif burst := burst_undone_by(run, kept, backing, scaled_leeway):
+                bursts += burst
+                del kept[-len(burst) :]
             else:
                 break
         kept.append(run)
     return kept, bursts
+
+
+# ---- Bursts
+#
+# Bad matches can agree with each other, and so make runs of their own. One or more runs in a row
+# are such a burst, and not real jumps, if all of these hold:
+#
+# - They're short, with no more than LONGEST_BURST matches between them (`possible_bursts`).
+# - The run after them undoes them, by going back to the offset of the run before (`burst_undone_by`).
+# - The good matches outnumber them. Those are the two runs beside them, and any more with the same
+#   offset beyond later bursts (`later_backing`).
+#
+# Just two good matches may come between two bursts, or between a burst and a real jump. That's too
+# few for a run anywhere else, so `find_runs` asks `may_border_burst` before it passes over them.
+
+
+def possible_bursts(runs):
+    """Yields each tail of the runs that's short enough, as how many runs it has and how many matches."""
+    matches = 0
+    for count in range(1, len(runs)):
+        matches += len(runs[-count].points)
+        if matches > LONGEST_BURST:
+            return
+        yield count, matches
+
+
+def burst_undone_by(after, runs, backing, scaled_leeway):
+    """Returns the last of the runs, if they're a burst that `after` undoes. `backing` is from `later_backing`."""
+    for count, bad in possible_bursts(runs):
+        before = runs[-count - 1]
+        good = len(before.points) + len(after.points) + backing
+        if bad < good and before.continues_in(after, scaled_leeway):
+            return runs[-count:]
+    return []
 
 
 def later_backing(runs, scaled_leeway):
@@ -272,20 +296,30 @@ def later_backing(runs, scaled_leeway):
     return backing
 
 
-def burst_length(runs, after, backing, scaled_leeway):
-    """Returns how many of the last runs are only a burst of bad matches, which `after` undoes.
+def may_border_burst(pair, runs, offsets, next_at, scaled_leeway):
+    """Whether two matches after the runs may be the good ones beside a burst. The next match is at `next_at`."""
+    upcoming = offsets[next_at : next_at + LONGEST_BURST + AGREEING_MATCHES]
+    return may_precede_burst(pair, runs[-1], upcoming, scaled_leeway) or may_follow_burst(pair, runs, scaled_leeway)
 
-    The matches on both sides have to outnumber it, with `backing` more from beyond any later bursts.
+
+def may_precede_burst(pair, old_run, upcoming, scaled_leeway):
+    """Whether enough of the upcoming offsets go back to the pair's to undo a burst, and none to the old run's."""
+
+    def agreeing(level):
+        return sum(abs(offset - level) <= scaled_leeway for offset in upcoming)
+
+    return agreeing(pair.offset()) >= AGREEING_MATCHES and not agreeing(median_low(old_run.offsets[-RECENT_MATCHES:]))
+
+
+def may_follow_burst(pair, runs, scaled_leeway):
+    """Whether the pair goes back to the offset from before a short tail of the runs.
+
+    The later matches aren't in runs yet, so it's too soon to say whether the good ones outnumber that tail.
     """
-    matches = 0
-    for count in range(1, len(runs)):
-        matches += len(runs[-count].points)
-        if matches > LONGEST_BURST:
-            break
-        before = runs[-count - 1]
-        if matches < len(before.points) + len(after.points) + backing and before.continues_in(after, scaled_leeway):
-            return count
-    return 0
+    for count, _ in possible_bursts(runs):
+        if runs[-count - 1].continues_in(pair, scaled_leeway):
+            return True
+    return False
 
 
 def few_out_of_order(before, after, tolerance):
