@@ -1,12 +1,20 @@
 """Fits a guest's clock to the host's, for fitter.stet.
 
 At the right rate, every good match has the same offset, `host - guest * rate`, until audio is
-lost and the offset jumps. So this tries several rates, groups the matches into runs of one offset
-at each, and keeps the rate that explains them best. All of its arithmetic is exact.
+lost and the offset jumps. So this tries several rates, and keeps the one that explains the matches
+best (`best_candidate`). At each rate (`lasting_runs`), it:
 
-`tolerance` and `leeway` are always in the host's samples. At a given rate, offsets are multiplied by
-the rate's denominator, and so are `scaled_tolerance` and `scaled_leeway`. That keeps them whole,
-which is many times quicker than a Fraction for each match.
+1. Groups the matches into runs of one offset.
+2. Joins the runs that have no real jump between them, and sets aside bursts of bad matches.
+3. Leaves out the few matches, if any, that put two runs out of order, and repeats 1 and 2 without them.
+4. Drops any whole runs that are still out of order, and repeats 2 on the rest.
+
+Where matches are few, one bad match can sway all of that. So the whole search is then tried again
+without each of a few suspects (`best_despite_a_bad_match`).
+
+The arithmetic is exact. `tolerance` and `leeway` are always in the host's samples. At a given rate,
+offsets are multiplied by the rate's denominator, and so are `scaled_tolerance` and `scaled_leeway`.
+That keeps them whole, which is many times quicker than a Fraction for each match.
 """
 from __future__ import annotations
 
@@ -124,55 +132,30 @@ class Run:
         return 2 * ramp_error < step_error
 
 
-class Candidate:
-    """The matches as one rate explains them."""
-
-    def __init__(self, points, rate, nominal, tolerance, leeway):
-        self.rate = rate
-        scaled_tolerance, scaled_leeway = tolerance * rate.denominator, leeway * rate.denominator
-        self.runs, bursts = lasting_runs(points, rate, scaled_leeway, tolerance)
-
-        # A burst costs less than keeping it would, or a wrong rate could win by making it look real.
-        self.cost = (
-            misfit(self.runs + bursts, len(points), scaled_tolerance)
-            + JUMP_COST * (len(self.runs) - 1 + len(bursts))
-            + min(abs(rate / nominal - 1) * DRIFT_COST, MAX_DRIFT_COST)
-        )
-
-    def count_within(self, samples):
-        """Returns how many matches are no further than this from their run's offset."""
-        scaled_limit = samples * self.rate.denominator
-        return sum(abs(offset - run.offset()) <= scaled_limit for run in self.runs for offset in run.offsets)
-
-    def host_offset(self, run):
-        return round(Fraction(run.offset(), self.rate.denominator))
-
-    def jump(self, before, after):
-        """Centers the jump between the two runs, since nothing says where in that interval it happened."""
-        offset = self.host_offset(after)
-        skipped = max(0, ceil((self.host_offset(before) - offset) / self.rate))
-        earliest, latest = before.points[-1].guest + 1, after.points[0].guest - skipped
-        return Jump(max(earliest, (earliest + latest) // 2), offset)
+# ---- Grouping the matches into runs, at one rate
 
 
-def distances_from_neighbors(points):
-    """Measures each match from the line through its neighbors, which drift doesn't affect."""
-    return [
-        abs(b.host - a.host - (c.host - a.host) * (b.guest - a.guest) // (c.guest - a.guest))
-        for a, b, c in zip(points, points[1:], points[2:])
-        if c.guest > a.guest
-    ]
+def lasting_runs(points, rate, tolerance, scaled_leeway):
+    """Returns the runs that have real jumps between them, and those that were only bursts of bad matches."""
+    # Bursts go before the order is checked, so that one can't outvote the good matches on just one side of it.
+    runs, bursts = confirmed_runs(points, rate, scaled_leeway)
+
+    # A match that's out of order may have cut the next run short, so this starts again without it.
+    if bad := matches_out_of_order(runs, tolerance):
+        runs, bursts = confirmed_runs([point for point in points if point not in bad], rate, scaled_leeway)
+
+    # Dropping a run makes neighbors of the two beside it, and there may be no jump between those.
+    runs, more_bursts = join_runs(most_in_order(runs, tolerance), scaled_leeway)
+    return runs, bursts + more_bursts
 
 
-def leeway_for(points, tolerance):
-    """Returns how far apart two offsets may be and still agree.
+def confirmed_runs(points, rate, scaled_leeway):
+    """Returns the first run and those that confirm a jump, and then the bursts. They may be out of order."""
+    offsets = [host * rate.denominator - guest * rate.numerator for guest, host in points]
+    (first, *later), bursts = join_runs(find_runs(points, offsets, scaled_leeway), scaled_leeway)
 
-    Each good match may be off by the tolerance, so two may differ by twice that. But allowing that much
-    would hide small jumps among precise matches, so this goes by how noisy they are.
-    """
-    noise = [distance for distance in distances_from_neighbors(points) if distance <= 2 * tolerance]
-    noise_range = NOISE_RANGE * sum(noise) // len(noise) if noise else 0
-    return min(max(tolerance, noise_range), 2 * tolerance)
+    # Two matches can't confirm a jump, so they stand only if they were joined to others.
+    return [first] + [run for run in later if run.places() >= CONFIRMATIONS], bursts
 
 
 def find_runs(points, offsets, scaled_leeway):
@@ -207,27 +190,6 @@ def find_runs(points, offsets, scaled_leeway):
     # No two matches agree, so the middle one stands alone.
     middle = median_low(offsets)
     return [Run([points[offsets.index(middle)]], [middle])]
-
-
-def lasting_runs(points, rate, scaled_leeway, tolerance):
-    """Returns the runs that have real jumps between them, and those that were only bursts of bad matches."""
-
-    def confirmed_runs(matches):
-        offsets = [host * rate.denominator - guest * rate.numerator for guest, host in matches]
-        (first, *later), bursts = join_runs(find_runs(matches, offsets, scaled_leeway), scaled_leeway)
-
-        # Two matches can't confirm a jump, so they stand only if they were joined to others.
-        return [first] + [run for run in later if run.places() >= CONFIRMATIONS], bursts
-
-    # Bursts go first, so that one can't outvote the good matches on just one side of it.
-    runs, bursts = confirmed_runs(points)
-
-    # A match that's out of order may have cut the next run short, so this starts again without it.
-    if bad := {point for pair in pairwise(runs) for point in few_out_of_order(*pair, tolerance)}:
-        runs, bursts = confirmed_runs([point for point in points if point not in bad])
-
-    runs, more_bursts = join_runs(most_in_order(runs, tolerance), scaled_leeway)
-    return runs, bursts + more_bursts
 
 
 def join_runs(runs, scaled_leeway):
@@ -322,6 +284,13 @@ def may_follow_burst(pair, runs, scaled_leeway):
     return False
 
 
+# ---- Matches and runs that would play the host's time backward
+
+
+def matches_out_of_order(runs, tolerance):
+    return {point for before, after in pairwise(runs) for point in few_out_of_order(before, after, tolerance)}
+
+
 def few_out_of_order(before, after, tolerance):
     """Returns the fewest matches, where two runs meet, without which the host's time runs forward.
 
@@ -379,6 +348,40 @@ def most_in_order(runs, tolerance):
     return kept[::-1]
 
 
+# ---- Choosing the rate
+
+
+class Candidate:
+    """The matches as one rate explains them."""
+
+    def __init__(self, points, rate, nominal, tolerance, leeway):
+        self.rate = rate
+        scaled_tolerance, scaled_leeway = tolerance * rate.denominator, leeway * rate.denominator
+        self.runs, bursts = lasting_runs(points, rate, tolerance, scaled_leeway)
+
+        # A burst costs less than keeping it would, or a wrong rate could win by making it look real.
+        self.cost = (
+            misfit(self.runs + bursts, len(points), scaled_tolerance)
+            + JUMP_COST * (len(self.runs) - 1 + len(bursts))
+            + min(abs(rate / nominal - 1) * DRIFT_COST, MAX_DRIFT_COST)
+        )
+
+    def count_within(self, samples):
+        """Returns how many matches are no further than this from their run's offset."""
+        scaled_limit = samples * self.rate.denominator
+        return sum(abs(offset - run.offset()) <= scaled_limit for run in self.runs for offset in run.offsets)
+
+    def host_offset(self, run):
+        return round(Fraction(run.offset(), self.rate.denominator))
+
+    def jump(self, before, after):
+        """Centers the jump between the two runs, since nothing says where in that interval it happened."""
+        offset = self.host_offset(after)
+        skipped = max(0, ceil((self.host_offset(before) - offset) / self.rate))
+        earliest, latest = before.points[-1].guest + 1, after.points[0].guest - skipped
+        return Jump(max(earliest, (earliest + latest) // 2), offset)
+
+
 def misfit(runs, match_count, scaled_tolerance):
     """Adds up the cost of the errors. One of the tolerance or more costs a bad match, however far off it is."""
     total = (match_count - sum(len(run.points) for run in runs)) * scaled_tolerance
@@ -386,6 +389,26 @@ def misfit(runs, match_count, scaled_tolerance):
         middle = run.offset()
         total += sum(min(abs(offset - middle), scaled_tolerance) for offset in run.offsets)
     return Fraction(BAD_MATCH_COST * total, scaled_tolerance)
+
+
+def distances_from_neighbors(points):
+    """Measures each match from the line through its neighbors, which drift doesn't affect."""
+    return [
+        abs(b.host - a.host - (c.host - a.host) * (b.guest - a.guest) // (c.guest - a.guest))
+        for a, b, c in zip(points, points[1:], points[2:])
+        if c.guest > a.guest
+    ]
+
+
+def leeway_for(points, tolerance):
+    """Returns how far apart two offsets may be and still agree.
+
+    Each good match may be off by the tolerance, so two may differ by twice that. But allowing that much
+    would hide small jumps among precise matches, so this goes by how noisy they are.
+    """
+    noise = [distance for distance in distances_from_neighbors(points) if distance <= 2 * tolerance]
+    noise_range = NOISE_RANGE * sum(noise) // len(noise) if noise else 0
+    return min(max(tolerance, noise_range), 2 * tolerance)
 
 
 def median_rate(pairs):
@@ -448,6 +471,9 @@ def best_candidate(points, nominal, tolerance):
     return cheapest(candidate for guess in guesses for candidate in refinements(guess))
 
 
+# ---- Trying again without a suspect
+
+
 def without_each_suspect(points, tolerance):
     """Returns the matches without each of those whose absence straightens them most."""
     if len(points) > FEW_MATCHES:
@@ -480,6 +506,9 @@ def best_despite_a_bad_match(points, nominal, tolerance):
         if rival.cost < cost_to_beat and rival.count_within(tolerance // 2) == len(rest):
             best, cost_to_beat = rival, rival.cost
     return best
+
+
+# ---- What fitter.stet calls
 
 
 def fit(matches: list[Match], nominal: Rate, tolerance: int) -> Fit:
