@@ -120,12 +120,12 @@ class Run:
         """Whether a ramp fits the matches around the boundary twice as well as a step does."""
         before = Run(self.points[-RECENT_MATCHES:], self.offsets[-RECENT_MATCHES:])
         after = Run(later.points[:RECENT_MATCHES], later.offsets[:RECENT_MATCHES])
-        rise, span = after.offset() - before.offset(), after.center() - before.center()
+        levels, centers = (before.offset(), after.offset()), (before.center(), after.center())
+        rise, span = levels[1] - levels[0], centers[1] - centers[0]
 
         # Both errors are multiplied by span, to keep them whole.
         step_error = ramp_error = 0
-        for side in (before, after):
-            level, center = side.offset(), side.center()
+        for side, level, center in zip((before, after), levels, centers):
             for point, offset in zip(side.points, side.offsets):
                 step_error += abs((offset - level) * span)
                 ramp_error += abs((offset - level) * span - (point.guest - center) * rise)
