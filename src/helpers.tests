@@ -9,6 +9,11 @@ pub fn stretch(guest: (Size, Size), output: (Size, Size)) -> Stretch {
   }
 }
 
+// Each pair is (host, guest), as in a Match.
+pub fn matches_at(pairs: [(Size, Size)]) -> List<Match> {
+  pairs.map(((host, guest)) => Match { host, guest })
+}
+
 pub fn quiet_spans(pairs: [(Size, Size)]) -> List<QuietSpan> {
   pairs.map(((start, end)) => Span { start, end })
 }

@@ -1,7 +1,7 @@
 // These tests run the real main, and the real Python, on a simulated machine.
 import server/scenarios { CommandResult, run_command, start_command }
 import ./episode { Episode, Guest, Host, Match }
-import ./helpers { drifting, quiet_spans }
+import ./helpers { drifting, matches_at, quiet_spans }
 
 fn guest_named(name: Str, matches: [Match]) -> Guest {
   Guest { name, sample_rate: 48_000, samples: 13_000_000, matches }
@@ -131,14 +131,13 @@ fn ten_minute_json(guests: [Guest]) -> Text {
   json.encode(Episode { host: Host { sample_rate: 48_000, samples: 28_800_000 }, guests })
 }
 
-// So does this guest. The matches are given as (host, guest).
+// So does this guest.
 fn ten_minutes(
   name: Str,
   pairs: [(Size, Size)],
   sample_rate: episode.SampleRate = 48_000,
 ) -> Guest {
-  matches = pairs.map(((host, guest)) => Match { host, guest })
-  Guest { name, sample_rate, samples: 600 * Int(sample_rate), matches }
+  Guest { name, sample_rate, samples: 600 * Int(sample_rate), matches: matches_at(pairs) }
 }
 
 // A match at each multiple of `step`, which the host has later by one of `shifts`.

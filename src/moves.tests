@@ -1,19 +1,19 @@
 import ./episode { Match }
-import ./helpers { outline, stretch }
+import ./helpers { matches_at, outline, stretch }
 import ./track { Draft }
 
-// Three stretches of 1,000 samples, with a dropout of 50 after the first two. Matches are
-// (guest, host), and three good ones are added in each of the later stretches.
+// Three stretches of 1,000 samples, with a dropout of 50 after the first two. Three good matches
+// are added in each of the later stretches.
 fn two_dropouts(pairs: [(Size, Size)]) -> Track {
   good: List<(Size, Size)> = [
-    (1400, 1450),
-    (1500, 1550),
-    (1600, 1650),
-    (2400, 2500),
-    (2500, 2600),
-    (2600, 2700),
+    (1450, 1400),
+    (1550, 1500),
+    (1650, 1600),
+    (2500, 2400),
+    (2600, 2500),
+    (2700, 2600),
   ]
-  matches = (good + pairs).map(((guest, host)) => Match { guest, host })
+  matches = matches_at(good + pairs)
   var draft = Draft.new(Cursor { guest: 3000, output: 3100 }, Evidence(matches, 5))
   for i in 0..3 {
     expect draft.add(stretch((i * 1000, i * 1000 + 1000), (i * 1050, i * 1050 + 1000)))
@@ -44,20 +44,20 @@ test "a jump takes the ends of the stretches beside it along" {
 
 // In these tests, a place that's a sample early or late in the track stands in for rounding.
 test "a jump stays if it would put a match on either side out of step, and another still moves" {
-  edge: (Size, Size) = each((800, 795), (1100, 1145))
+  edge: (Size, Size) = each((795, 800), (1145, 1100))
   expect moved([edge], dropout(900, 901), dropout(2100, 2150)) == [1000, 2100]
   expect moved([edge], dropout(900, 899), dropout(2100, 2150)) == [900, 2100]
 }
 
 test "two jumps move together where neither could alone" {
-  edge: List<(Size, Size)> = [(1500, 1545), (1500, 1555)]
+  edge: List<(Size, Size)> = [(1545, 1500), (1555, 1500)]
   (first, second) = (dropout(900, 902), dropout(2100, 2148))
   expect moved(edge, first, none) == [1000, 2000] and moved(edge, none, second) == [1000, 2000]
   expect moved(edge, first, second) == [900, 2100]
 }
 
 test "if only one of two jumps can move, it's the earlier" {
-  edge: List<(Size, Size)> = [(1500, 1545)]
+  edge: List<(Size, Size)> = [(1545, 1500)]
   (first, second) = (dropout(900, 901), dropout(2100, 2151))
   expect moved(edge, none, second) == [1000, 2100]
   expect moved(edge, first, second) == [900, 2000]

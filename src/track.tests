@@ -1,10 +1,8 @@
-import ./episode { Match }
-import ./helpers { outline, stretch }
+import ./helpers { matches_at, outline, stretch }
 
-// A track of 1,000 samples. The matches are given as (guest, host).
+// A track of 1,000 samples.
 fn draft(recorded: Size = 1000, pairs: [(Size, Size)] = []) -> Draft {
-  matches = pairs.map(((guest, host)) => Match { guest, host })
-  Draft.new(Cursor { guest: recorded, output: 1000 }, Evidence(matches, 5))
+  Draft.new(Cursor { guest: recorded, output: 1000 }, Evidence(matches_at(pairs), 5))
 }
 
 test "a guest who starts late and stops early gets silence at both ends" {
@@ -21,9 +19,9 @@ test "audio from outside the host's recording is listed as skipped" {
 
 test "a confirmed gap between two stretches is a dropout or a skip" {
   pairs: List<(Size, Size)> = [
-    (310, 360),
-    (400, 450),
-    (500, 550),
+    (360, 310),
+    (450, 400),
+    (550, 500),
     (700, 700),
     (800, 800),
     (900, 900),
@@ -37,7 +35,7 @@ test "a confirmed gap between two stretches is a dropout or a skip" {
 }
 
 test "a gap that isn't confirmed is refused, and leaves the track as it was" {
-  var track = draft(1000, [(400, 450), (500, 550), (700, 650), (800, 750)])
+  var track = draft(1000, [(450, 400), (550, 500), (650, 700), (750, 800)])
   expect track.add(stretch((0, 300), (0, 300)))
   expect not track.add(stretch((300, 950), (350, 1000)))
   expect not track.add(stretch((350, 1000), (300, 950)))
