@@ -2,22 +2,56 @@
 import server/scenarios { CommandResult, run_command, start_command }
 import ./episode { Episode, Guest, Host, Match }
 import ./helpers { drifting, matches_at, quiet_spans }
+import ./review { Concern }
 
-fn guest_named(name: Str, matches: [Match]) -> Guest {
-  Guest { name, sample_rate: 48_000, samples: 13_000_000, matches }
+fn host_with(samples: Size) -> Host { Host { sample_rate: 48_000, samples } }
+
+const ten_minute_host = host_with(28_800_000)
+
+fn episode_json(guests: [Guest], host: Host = ten_minute_host) -> Text {
+  json.encode(Episode { host, guests })
 }
 
-fn json_with_guests(guests: [Guest]) -> Text {
-  json.encode(Episode { host: Host { sample_rate: 48_000, samples: 13_100_000 }, guests })
+fn run_episode(guests: [Guest], args: Str = "", host: Host = ten_minute_host) -> CommandResult {
+  run_command(args, input: episode_json(guests, host))
 }
 
-fn episode_json(matches: [Match]) -> Text {
-  guest = Guest { name: "ann", sample_rate: 48_000, samples: 10_000_000, matches }
-  json.encode(Episode { host: Host { sample_rate: 48_000, samples: 10_006_000 }, guests: [guest] })
+fn guest_plans(output: CommandResult) -> List<plan.GuestPlan> {
+  json.decode<plan.Plan>(output.stdout).guests
 }
 
+fn warning_for(name: Str, concern: Concern) -> Text {
+  "driftplan: check the plan for \"{name}\": {advice(concern)}\n"
+}
+
+// The words are written out again here, so that the tests notice a change to them.
+table advice(concern: Concern) -> Str {
+  :poor_fit      => "too few of the matches are in step"
+  :lasting_error => "listen where three matches in a row are missed, since it may be out of step"
+  :unsure_end    => "listen to the ends, since the first or last two matches are off together"
+  :long_jump     => "listen where it inserts or cuts over a second in the middle of the track"
+  :odd_drift     => "the drift is over 200 ppm, so look for lost audio or a wrong sample rate"
+  :in_speech     => "listen to the jumps that are placed halfway, since they may fall in speech"
+}
+
+// With `drifting` matches, this guest's audio ends just where `short_host`'s does.
+fn short_guest(matches: [Match]) -> Guest {
+  Guest { name: "ann", sample_rate: 48_000, samples: 10_000_000, matches }
+}
+
+const short_host = host_with(10_006_000)
+
+// This guest has room for twelve `drifting` matches, and so does `drifting_host`.
+fn drifting_guest(name: Str, shifts: [Int]) -> Guest {
+  Guest { name, sample_rate: 48_000, samples: 13_000_000, matches: drifting(shifts) }
+}
+
+const drifting_host = host_with(13_100_000)
+
+// The file "in" has an episode that gets a plan with no concern.
 fn with_tool(scene: fn()) {
-  scenarios.run(main, autostart: false, files: [("in", episode_json(drifting([0, 0])))], scene)
+  input = episode_json([short_guest(drifting([0, 0]))], short_host)
+  scenarios.run(main, autostart: false, files: [("in", input)], scene)
 }
 
 const expected_plan = `{"sample_rate":48000,"samples":10006000,"tolerance_samples":240,"guests":[`
@@ -33,7 +67,7 @@ test "a plan is written for a file or for standard input" with scenarios {
   with_tool(() => {
     expected = CommandResult { stdout: json.pretty(expected_plan) + "\n" }
     expect run_command("in") == expected
-    expect run_command("", input: episode_json(drifting([0, 0]))) == expected
+    expect run_episode([short_guest(drifting([0, 0]))], host: short_host) == expected
   })
 }
 
@@ -46,18 +80,17 @@ test "the tolerance is rounded up to whole samples" with scenarios {
 
 test "the tolerance is counted at the host's sample rate, whatever a guest's is" with scenarios {
   with_tool(() => {
-    guest = Guest { ..guest_named("ann", drifting([0, 0, 0])), sample_rate: each(8000, 96_000) }
-    output = run_command("", input: json_with_guests([guest])).stdout
+    guest = Guest { ..drifting_guest("ann", [0, 0, 0]), sample_rate: each(8000, 96_000) }
+    output = run_episode([guest], host: drifting_host).stdout
     expect output.contains(`"sample_rate": 48000,`) and output.contains(`"tolerance_samples": 240,`)
   })
 }
 
 test "a doubtful plan is still written, with a warning and exit code 1" with scenarios {
   with_tool(() => {
-    doubtful = run_command("", input: episode_json(drifting([0, 0, 0, 0, 0, 9000, 9000])))
+    doubtful = run_episode([short_guest(drifting([0, 0, 0, 0, 0, 9000, 9000]))], host: short_host)
     expect doubtful.exit_code == 1 and doubtful.stdout.contains(`"concern": "poor_fit"`)
-    expect doubtful.stderr
-      == "driftplan: check the plan for \"ann\": too few of the matches are in step\n"
+    expect doubtful.stderr == warning_for("ann", :poor_fit)
   })
 }
 
@@ -66,25 +99,23 @@ test "two matches that contradict each other get a warning" with scenarios {
   with_tool(() => {
     first = each(Match { host: 480_000, guest: 480_000 }, Match { host: 0, guest: 0 })
     matches = [first, Match { host: 500_000, guest: 9_500_000 }]
-    doubtful = run_command("", input: episode_json(matches))
+    doubtful = run_episode([short_guest(matches)], host: short_host)
     expect doubtful.exit_code == 1 and doubtful.stdout.contains(`"concern": "poor_fit"`)
   })
 }
 
 test "each doubtful guest gets a warning, wherever they come in the episode" with scenarios {
   with_tool(() => {
-    steady = guest_named("ann", drifting([0, 0, 0]))
-    poor = guest_named("bo", drifting([0, 0, 0, 0, 0, 9000, 9000]))
-    lasting = guest_named("cy", drifting([0, 0, 0, 0, 0, 9000, 9000, 9000, 0, 0, 0, 0]))
-    poor_warning = "driftplan: check the plan for \"bo\": too few of the matches are in step\n"
-    lasting_warning = "driftplan: check the plan for \"cy\": "
-      + "listen where three matches in a row are missed, since it may be out of step\n"
+    steady = drifting_guest("ann", [0, 0, 0])
+    poor = drifting_guest("bo", [0, 0, 0, 0, 0, 9000, 9000])
+    lasting = drifting_guest("cy", [0, 0, 0, 0, 0, 9000, 9000, 9000, 0, 0, 0, 0])
 
-    last = run_command("", input: json_with_guests([steady, poor]))
-    expect last.exit_code == 1 and last.stderr == poor_warning
-    both = run_command("", input: json_with_guests([lasting, poor, steady]))
-    expect both.exit_code == 1 and both.stderr == lasting_warning + poor_warning
-    expect json.decode<plan.Plan>(both.stdout).guests.map(each => (each.name, each.concern))
+    last = run_episode([steady, poor], host: drifting_host)
+    expect last.exit_code == 1 and last.stderr == warning_for("bo", :poor_fit)
+    both = run_episode([lasting, poor, steady], host: drifting_host)
+    expect both.exit_code == 1
+      and both.stderr == warning_for("cy", :lasting_error) + warning_for("bo", :poor_fit)
+    expect guest_plans(both).map(each => (each.name, each.concern))
       == [("cy", :lasting_error), ("bo", :poor_fit), ("ann", none)]
   })
 }
@@ -92,7 +123,7 @@ test "each doubtful guest gets a warning, wherever they come in the episode" wit
 test "an episode with no guests has an empty plan" with scenarios {
   with_tool(() => {
     empty = `{"sample_rate":48000,"samples":13100000,"tolerance_samples":240,"guests":[]}`
-    expect run_command("", input: json_with_guests([]))
+    expect run_episode([], host: drifting_host)
       == CommandResult { stdout: json.pretty(empty) + "\n" }
   })
 }
@@ -104,9 +135,9 @@ fn refused(message: Str) -> CommandResult {
 test "bad input is refused with 2, and no plan" with scenarios {
   with_tool(() => {
     expect run_command("x") == refused(`"x": no such file or folder`)
-    expect run_command("", input: episode_json([]))
+    expect run_episode([short_guest([])], host: short_host)
       == refused(`"guests[0].matches": must have at least one match`)
-    fastest = episode_json(drifting([0])).replace("48000", "4294967295")
+    fastest = episode_json([short_guest(drifting([0]))], short_host).replace("48000", "4294967295")
     expect run_command("--tolerance 10000h", input: fastest)
       == refused("--tolerance is too long to count in samples")
     zero = run_command("in --tolerance 0ms")
@@ -122,16 +153,7 @@ test "lost output is reported with 3" with scenarios {
   })
 }
 
-// Runs the command on a host who recorded for ten minutes.
-fn run_episode(guests: [Guest], args: Str = "") -> CommandResult {
-  run_command(args, input: ten_minute_json(guests))
-}
-
-fn ten_minute_json(guests: [Guest]) -> Text {
-  json.encode(Episode { host: Host { sample_rate: 48_000, samples: 28_800_000 }, guests })
-}
-
-// So does this guest.
+// A guest who recorded for as long as `ten_minute_host`.
 fn ten_minutes(
   name: Str,
   pairs: [(Size, Size)],
@@ -150,7 +172,7 @@ fn spaced(shifts: [Int], step: (Size, Size) = (2_000_000, 2_000_000)) -> List<(S
 data Summary { concern: Text = "", drift_ppm: F64 = 0.0, segments: Text, errors: List<Int> }
 
 fn summaries(output: CommandResult) -> List<Summary> {
-  json.decode<plan.Plan>(output.stdout).guests.map(guest => Summary {
+  guest_plans(output).map(guest => Summary {
     concern: guest.concern?.name else "",
     drift_ppm: guest.drift_ppm,
     segments: guest.segments
@@ -198,9 +220,7 @@ test "a plan that cuts ten seconds from the middle gets a warning" with scenario
   with_tool(() => {
     output = run_episode([ten_minutes("ann", spaced([480_000, 480_000] + zeros(10)))])
     expect output.exit_code == 1
-    expect output.stderr
-      == "driftplan: check the plan for \"ann\": "
-        + "listen where it inserts or cuts over a second in the middle of the track\n"
+    expect output.stderr == warning_for("ann", :long_jump)
     expect summaries(output) == [
       Summary {
         concern: "long_jump",
@@ -252,9 +272,7 @@ test "a dropout that passes for a large drift gets a warning" with scenarios {
     ]
     output = run_episode([ten_minutes("ann", early + late)])
     expect output.exit_code == 1
-    expect output.stderr
-      == "driftplan: check the plan for \"ann\": "
-        + "the drift is over 200 ppm, so look for lost audio or a wrong sample rate\n"
+    expect output.stderr == warning_for("ann", :odd_drift)
     expect summaries(output) == [
       Summary {
         concern: "odd_drift",
@@ -310,10 +328,7 @@ test "two matches that are off together at either end get a warning" with scenar
     ])
 
     expect output.exit_code == 1
-    advice = "listen to the ends, since the first or last two matches are off together"
-    expect output.stderr
-      == "driftplan: check the plan for \"ann\": {advice}\n"
-        + "driftplan: check the plan for \"bob\": {advice}\n"
+    expect output.stderr == warning_for("ann", :unsure_end) + warning_for("bob", :unsure_end)
     segments = "drift 28800000>28800000"
     expect summaries(output) == [
       Summary { concern: "unsure_end", segments, errors: zeros(10) + [-24_000, -24_000] },
@@ -352,7 +367,7 @@ test "an unsure end comes before a long jump, and that before an odd drift" with
 
 // Each guest's jumps, as the reason, the samples that it takes, the window and how it's placed.
 fn jumps(output: CommandResult) -> List<Text> {
-  json.decode<plan.Plan>(output.stdout).guests.map(
+  guest_plans(output).map(
     guest => guest.segments
       .filter_map(each => {
         window = try each.window
@@ -393,7 +408,7 @@ test "a dropout in speech is a concern only with a quiet list, and comes after t
     ])
 
     expect output.exit_code == 1
-    expect output.stderr.starts_with(warning_for("ann", speech_advice))
+    expect output.stderr.starts_with(warning_for("ann", :in_speech))
     expect summaries(output).map(each => each.concern) == ["in_speech", "", "", "", "odd_drift"]
     expect jumps(output) == [
       "host_gap 7717500..7717941 in 6615001..8820441 halfway",
@@ -592,8 +607,7 @@ test "each jump moves in its own window, and a bad match that one passes gets a 
       splices: [15_000_000],
     }
 
-    host = Host { sample_rate: 48_000, samples: 39_840_000 }
-    output = run_command("", input: json.encode(Episode { host, guests: [guest] }))
+    output = run_episode([guest], host: host_with(39_840_000))
     expect output.exit_code == 0 and output.stderr == ""
     expect jumps(output) == [
       "dropout 15000000..15000000 in 11520001..17280000 splice, "
@@ -628,13 +642,6 @@ fn unsure_end_plan() -> Summary {
   }
 }
 
-fn warning_for(name: Str, advice: Str) -> Text {
-  "driftplan: check the plan for \"{name}\": {advice}\n"
-}
-
-const jump_advice = "listen where it inserts or cuts over a second in the middle of the track"
-const speech_advice = "listen to the jumps that are placed halfway, since they may fall in speech"
-
 test "an unsure end is let through only with the option, and stays in the plan" with scenarios {
   with_tool(() => {
     allowed = run_allowing_ends([with_unsure_end("ann")])
@@ -643,10 +650,7 @@ test "an unsure end is let through only with the option, and stays in the plan" 
 
     held = run_episode([with_unsure_end("ann")])
     expect held.exit_code == 1
-    expect held.stderr == warning_for(
-      "ann",
-      "listen to the ends, since the first or last two matches are off together",
-    )
+    expect held.stderr == warning_for("ann", :unsure_end)
   })
 }
 
@@ -699,7 +703,7 @@ test "another guest's concern still holds the episode up, before or after an uns
   with_tool(() => {
     guests = [with_unsure_end("ann"), ten_minutes("bob", spaced(zeros(4) + List.filled(4, 96_000)))]
     output = run_allowing_ends(guests)
-    expect output.exit_code == 1 and output.stderr == warning_for("bob", jump_advice)
+    expect output.exit_code == 1 and output.stderr == warning_for("bob", :long_jump)
     expect summaries(output) == [
       unsure_end_plan(),
       Summary {
@@ -761,9 +765,9 @@ test "an unsure end doesn't let through a long jump that it hides" with scenario
     expect summaries(output).all(each => each.concern == "unsure_end")
     expect output.exit_code == 1
     expect output.stderr
-      == warning_for("bob", jump_advice)
-        + warning_for("cat", speech_advice)
-        + warning_for("dan", jump_advice)
+      == warning_for("bob", :long_jump)
+        + warning_for("cat", :in_speech)
+        + warning_for("dan", :long_jump)
   })
 }
 
@@ -776,10 +780,7 @@ test "an unsure end doesn't let through an odd drift that it hides" with scenari
       expect output.exit_code == 0 and output.stderr == ""
     } else {
       expect output.exit_code == 1
-      expect output.stderr == warning_for(
-        "ann",
-        "the drift is over 200 ppm, so look for lost audio or a wrong sample rate",
-      )
+      expect output.stderr == warning_for("ann", :odd_drift)
     }
   })
 }
@@ -796,13 +797,13 @@ test "an unsure end doesn't let through a jump in speech that it hides" with sce
     expect summaries(output).all(each => each.concern == "unsure_end")
     expect output.exit_code == 1
     expect output.stderr
-      == ["ann", "cat", "dan"].map(name => warning_for(name, speech_advice)).join("")
+      == ["ann", "cat", "dan"].map(name => warning_for(name, :in_speech)).join("")
   })
 }
 
 test "the option may come before or after the file and the tolerance" with scenarios {
   with_tool(() => {
-    scenarios.write_file("show.json", ten_minute_json([with_unsure_end("ann")]))
+    scenarios.write_file("show.json", episode_json([with_unsure_end("ann")]))
     output = run_command(
       each(
         "--allow-unsure-ends show.json --tolerance 10ms",
@@ -838,10 +839,7 @@ fn an_hour(name: Str, shifts: [Int]) -> Guest {
   Guest { name, sample_rate: 48_000, samples: 172_800_000, matches }
 }
 
-fn run_show(guests: [Guest], args: Str = "", host_samples: Size = 172_896_000) -> CommandResult {
-  host = Host { sample_rate: 48_000, samples: host_samples }
-  run_command(args, input: json.encode(Episode { host, guests }))
-}
+const hour_host = host_with(172_896_000)
 
 // The plan that plays such a guest's hour straight through.
 fn without_jumps(shifts: [Int], concern: Str = "") -> Summary {
@@ -857,11 +855,14 @@ test "three missed matches at an end or around a jump get a warning, even if the
   with_tool(() => {
     at_end = zeros(16) + [48_000, 96_000, 96_000, 192_000]
     at_start = [192_000, 48_000, 96_000] + zeros(12)
-    output = run_show([
-      an_hour("ann", at_end),
-      an_hour("bob", at_start),
-      an_hour("cat", zeros(6) + [4800, 9600, 14_400] + List.filled(6, 24_000)),
-    ])
+    output = run_episode(
+      [
+        an_hour("ann", at_end),
+        an_hour("bob", at_start),
+        an_hour("cat", zeros(6) + [4800, 9600, 14_400] + List.filled(6, 24_000)),
+      ],
+      host: hour_host,
+    )
 
     expect output.exit_code == 1 and output.stderr.contains("cat")
     expect jumps(output) == ["", "", "dropout 86400000..86400000 in 63360001..109440000 halfway"]
@@ -883,11 +884,14 @@ test "missed matches that disagree pass inside one stretch, or if there are only
   with_tool(() => {
     inside = zeros(6) + [4800, 9600, 14_400] + zeros(6)
     at_end = zeros(13) + [48_000, 96_000]
-    output = run_show([
-      an_hour("ann", inside),
-      an_hour("bob", at_end),
-      an_hour("cat", zeros(6) + [4800, 9600] + List.filled(7, 24_000)),
-    ])
+    output = run_episode(
+      [
+        an_hour("ann", inside),
+        an_hour("bob", at_end),
+        an_hour("cat", zeros(6) + [4800, 9600] + List.filled(7, 24_000)),
+      ],
+      host: hour_host,
+    )
 
     expect output.exit_code == 0 and output.stderr == ""
     expect jumps(output) == ["", "", "dropout 80640000..80640000 in 63360001..97920000 halfway"]
@@ -906,7 +910,7 @@ test "missed matches that disagree pass inside one stretch, or if there are only
 test "three missed matches at an end aren't an unsure end that can be allowed" with scenarios {
   with_tool(() => {
     shifts = zeros(12) + [48_000, 96_000, 96_000]
-    output = run_show([an_hour("ann", shifts)], "--allow-unsure-ends")
+    output = run_episode([an_hour("ann", shifts)], "--allow-unsure-ends", host: hour_host)
     expect output.exit_code == 1 and output.stderr.contains("ann")
     expect summaries(output) == [without_jumps(shifts, "lasting_error")]
   })
@@ -925,7 +929,7 @@ test "bursts of bad matches that are close together get a warning, and no jump" 
   with_tool(() => {
     ann = with_bursts("....................xxyx..xxxxx..xxxxx")
     bob = with_bursts("....xxxxxx..xxxx")
-    output = run_show([an_hour("ann", ann), an_hour("bob", bob)])
+    output = run_episode([an_hour("ann", ann), an_hour("bob", bob)], host: hour_host)
     expect output.exit_code == 1 and output.stderr.contains("bob")
     expect summaries(output)
       == [without_jumps(ann, "lasting_error"), without_jumps(bob, "lasting_error")]
@@ -942,7 +946,7 @@ test "one bad match among clusters leaves the plan as it is without it" with sce
     })
 
     guest = Guest { name: "ann", sample_rate: 48_000, samples: 172_800_000, matches }
-    output = run_show([guest], host_samples: 172_944_000)
+    output = run_episode([guest], host: host_with(172_944_000))
     expect jumps(output) == ["dropout 58320000..58320000 in 58080001..58560000 halfway"]
     expect output.exit_code == 0 and output.stderr == ""
     expect summaries(output) == [
@@ -957,8 +961,8 @@ test "one bad match among clusters leaves the plan as it is without it" with sce
 
 test "a cut that's placed halfway gets a warning, even with no quiet list" with scenarios {
   with_tool(() => {
-    output = run_show([an_hour("ann", [24_000, 24_000] + zeros(13))])
-    expect output.exit_code == 1 and output.stderr == warning_for("ann", speech_advice)
+    output = run_episode([an_hour("ann", [24_000, 24_000] + zeros(13))], host: hour_host)
+    expect output.exit_code == 1 and output.stderr == warning_for("ann", :in_speech)
     expect jumps(output) == ["host_gap 23028000..23052000 in 17280001..28800000 halfway"]
     expect summaries(output) == [
       Summary {
@@ -975,8 +979,8 @@ test "an unsure end doesn't let through a cut that it hides, even with no quiet 
     with scenarios {
   with_tool(() => {
     guest = an_hour("ann", zeros(6) + List.filled(7, -12_000) + [9600, 9600])
-    output = run_show([guest], "--allow-unsure-ends")
-    expect output.exit_code == 1 and output.stderr == warning_for("ann", speech_advice)
+    output = run_episode([guest], "--allow-unsure-ends", host: hour_host)
+    expect output.exit_code == 1 and output.stderr == warning_for("ann", :in_speech)
     expect jumps(output) == ["host_gap 69114000..69126000 in 63360001..74880000 halfway"]
     expect summaries(output) == [
       Summary {
@@ -1009,11 +1013,11 @@ test "one bad match inside a host gap is skipped, and leaves the plan as it is" 
       with_host_gap("cat", good, []),
     ]
 
-    output = run_show(guests, host_samples: (10 * good + 2) * 48_000)
+    output = run_episode(guests, host: host_with((10 * good + 2) * 48_000))
     expect jumps(output)
       == List<Text>.filled(3, "host_gap 4800000..6240000 in 4560001..6480000 halfway")
     expect output.exit_code == 1
-    expect output.stderr == guests.map(guest => warning_for(guest.name, jump_advice)).join("")
+    expect output.stderr == guests.map(guest => warning_for(guest.name, :long_jump)).join("")
     rest = (good - 10) * 480_000
     true_plan = Summary {
       concern: "long_jump",
@@ -1027,7 +1031,6 @@ test "one bad match inside a host gap is skipped, and leaves the plan as it is" 
       Summary { ..true_plan, errors: zeros(good) + [1_392_000] },
       true_plan,
     ]
-    plans = json.decode<plan.Plan>(output.stdout).guests
-    expect plans[..2].all(each => each.matches[good].status == :skipped)
+    expect guest_plans(output)[..2].all(each => each.matches[good].status == :skipped)
   })
 }
