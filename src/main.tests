@@ -1,52 +1,16 @@
 // These tests run the real main, and the real Python, on a simulated machine.
 import server/scenarios { CommandResult, run_command, start_command }
-import ./episode { Episode, Guest, Host, Match }
-import ./helpers { drifting, matches_at, quiet_spans }
-import ./review { Concern }
-
-fn host_with(samples: Size) -> Host { Host { sample_rate: 48_000, samples } }
-
-const ten_minute_host = host_with(28_800_000)
-
-fn episode_json(guests: [Guest], host: Host = ten_minute_host) -> Text {
-  json.encode(Episode { host, guests })
+import ./command/guests {
+  append_unsure_end, drifting_guest, drifting_host, guest_at_44100, host_with, hour_guest,
+  hour_guest_plan, hour_host, late_guest, late_guest_plan, short_guest, short_host, spaced,
+  ten_minutes, unsure_end_plan, with_drift, with_unsure_end, zeros,
 }
-
-fn run_episode(guests: [Guest], args: Str = "", host: Host = ten_minute_host) -> CommandResult {
-  run_command(args, input: episode_json(guests, host))
+import ./command/running {
+  Summary, episode_json, guest_plans, jumps, refused, run_allowing_ends, run_episode, summaries,
+  warning_for,
 }
-
-fn guest_plans(output: CommandResult) -> List<plan.GuestPlan> {
-  json.decode<plan.Plan>(output.stdout).guests
-}
-
-fn warning_for(name: Str, concern: Concern) -> Text {
-  "driftplan: check the plan for \"{name}\": {advice(concern)}\n"
-}
-
-// The words are written out again here, so that the tests notice a change to them.
-table advice(concern: Concern) -> Str {
-  :poor_fit      => "too few of the matches are in step"
-  :lasting_error => "listen where three matches in a row are missed, since it may be out of step"
-  :unsure_end    => "listen to the ends, since the first or last two matches are off together"
-  :long_jump     => "listen where it inserts or cuts over a second in the middle of the track"
-  :odd_drift     => "the drift is over 200 ppm, so look for lost audio or a wrong sample rate"
-  :in_speech     => "listen to the jumps that are placed halfway, since they may fall in speech"
-}
-
-// With `drifting` matches, this guest's audio ends just where `short_host`'s does.
-fn short_guest(matches: [Match]) -> Guest {
-  Guest { name: "ann", sample_rate: 48_000, samples: 10_000_000, matches }
-}
-
-const short_host = host_with(10_006_000)
-
-// This guest has room for twelve `drifting` matches, and so does `drifting_host`.
-fn drifting_guest(name: Str, shifts: [Int]) -> Guest {
-  Guest { name, sample_rate: 48_000, samples: 13_000_000, matches: drifting(shifts) }
-}
-
-const drifting_host = host_with(13_100_000)
+import ./episode { Guest, Match }
+import ./helpers { drifting, quiet_spans }
 
 // The file "in" has an episode that gets a plan with no concern.
 fn with_tool(scene: fn()) {
@@ -128,10 +92,6 @@ test "an episode with no guests has an empty plan" with scenarios {
   })
 }
 
-fn refused(message: Str) -> CommandResult {
-  CommandResult { exit_code: 2, stderr: "driftplan: {message}\n" }
-}
-
 test "bad input is refused with 2, and no plan" with scenarios {
   with_tool(() => {
     expect run_command("x") == refused(`"x": no such file or folder`)
@@ -152,37 +112,6 @@ test "lost output is reported with 3" with scenarios {
     expect process.wait_for_exit(1m) == 3
   })
 }
-
-// A guest who recorded for as long as `ten_minute_host`.
-fn ten_minutes(
-  name: Str,
-  pairs: [(Size, Size)],
-  sample_rate: episode.SampleRate = 48_000,
-) -> Guest {
-  Guest { name, sample_rate, samples: 600 * Int(sample_rate), matches: matches_at(pairs) }
-}
-
-// A match at each multiple of `step`, which the host has later by one of `shifts`.
-fn spaced(shifts: [Int], step: (Size, Size) = (2_000_000, 2_000_000)) -> List<(Size, Size)> {
-  List.filled_by(shifts.size, i => (Size((i + 1) * step.0 + shifts[i]), Size((i + 1) * step.1)))
-}
-
-// A guest's plan. Each segment is written as its reason, the recorded samples that it takes and the
-// samples that it gives.
-data Summary { concern: Text = "", drift_ppm: F64 = 0.0, segments: Text, errors: List<Int> }
-
-fn summaries(output: CommandResult) -> List<Summary> {
-  guest_plans(output).map(guest => Summary {
-    concern: guest.concern?.name else "",
-    drift_ppm: guest.drift_ppm,
-    segments: guest.segments
-      .map(each => "{each.reason.name} {each.guest_samples}>{each.output_samples}")
-      .join(", "),
-    errors: guest.matches.map(each => each.error_samples),
-  })
-}
-
-fn zeros(count: Size) -> List<Int> { List.filled(count, 0) }
 
 // In the host's order, good matches come between the three bad ones.
 test "matches are in a row by their order in the guest's recording" with scenarios {
@@ -232,20 +161,13 @@ test "a plan that cuts ten seconds from the middle gets a warning" with scenario
   })
 }
 
-// Six matches at 44,100 Hz, of which the last three are later in one of the recordings.
-fn with_jump(name: Str, dropout: Size = 0, host_gap: Size = 0) -> Guest {
-  pairs = spaced(zeros(6), (2_400_000, 2_205_000))
-  later = pairs[3..].map(((host, guest)) => (Size(host + dropout), Size(guest + host_gap)))
-  ten_minutes(name, pairs[..3] + later, 44_100)
-}
-
 test "a jump of exactly a second isn't long, and one that's a sample longer is" with scenarios {
   with_tool(() => {
     output = run_episode([
-      with_jump("ann", dropout: 48_000),
-      with_jump("bob", dropout: 48_001),
-      with_jump("cat", host_gap: 44_100),
-      with_jump("dan", host_gap: 44_101),
+      guest_at_44100("ann", dropout: 48_000),
+      guest_at_44100("bob", dropout: 48_001),
+      guest_at_44100("cat", host_gap: 44_100),
+      guest_at_44100("dan", host_gap: 44_101),
     ])
 
     expect output.exit_code == 1 and output.stderr.contains("dan")
@@ -282,11 +204,6 @@ test "a dropout that passes for a large drift gets a warning" with scenarios {
       },
     ]
   })
-}
-
-// A match at the start and two more, between which the guest's clock gains `gain` in 10,000,000.
-fn with_drift(name: Str, gain: Int) -> Guest {
-  ten_minutes(name, [(0, 0)] + spaced([0, 0], (10_000_000, Size(10_000_000 + gain))))
 }
 
 test "200 ppm, a late start and stray matches at the end all pass" with scenarios {
@@ -365,22 +282,9 @@ test "an unsure end comes before a long jump, and that before an odd drift" with
   })
 }
 
-// Each guest's jumps, as the reason, the samples that it takes, the window and how it's placed.
-fn jumps(output: CommandResult) -> List<Text> {
-  guest_plans(output).map(
-    guest => guest.segments
-      .filter_map(each => {
-        window = try each.window
-        "{each.reason.name} {each.guest_start}..{each.guest_start + each.guest_samples} "
-          + "in {window.start}..{window.end} {(try each.placed).name}"
-      })
-      .join(", ")
-  )
-}
-
 test "a jump's two fields come last, and no other segment has them" with scenarios {
   with_tool(() => {
-    output = run_episode([with_jump("ann", dropout: 48_000)])
+    output = run_episode([guest_at_44100("ann", dropout: 48_000)])
     expect output.exit_code == 0
     expect output.stdout.words()
       .list()
@@ -400,10 +304,13 @@ test "a dropout in speech is a concern only with a quiet list, and comes after t
   with_tool(() => {
     pairs = spaced(zeros(3) + List.filled(3, 9600), (2_000_000, 2_001_000))
     output = run_episode([
-      Guest { ..with_jump("ann", host_gap: 441), quiet: [] },
-      Guest { ..with_jump("bob", host_gap: 441), quiet: quiet_spans([(7_717_500, 7_717_941)]) },
-      Guest { ..with_jump("cat", dropout: 4800), splices: [5] },
-      Guest { ..with_jump("dan", dropout: 4800), quiet: [], splices: [7_717_500] },
+      Guest { ..guest_at_44100("ann", host_gap: 441), quiet: [] },
+      Guest {
+        ..guest_at_44100("bob", host_gap: 441),
+        quiet: quiet_spans([(7_717_500, 7_717_941)]),
+      },
+      Guest { ..guest_at_44100("cat", dropout: 4800), splices: [5] },
+      Guest { ..guest_at_44100("dan", dropout: 4800), quiet: [], splices: [7_717_500] },
       Guest { ..ten_minutes("eve", pairs), quiet: [] },
     ])
 
@@ -420,39 +327,9 @@ test "a dropout in speech is a concern only with a quiet list, and comes after t
   })
 }
 
-// This guest started two seconds late, and has a match each minute. The host has the last four
-// later by `shift`, so halfway is at 12,960,000 for a dropout, and at 12,954,000 for a 12,000 cut.
-fn with_lists(
-  name: Str,
-  shift: Int,
-  quiet: List<(Size, Size)>? = none,
-  splices: List<Size> = [],
-  step: Size = 2_880_000,
-) -> Guest {
-  pairs = spaced(List.filled(4, 96_000) + List.filled(4, 96_000 + shift), (2_880_000, step))
-  Guest {
-    ..ten_minutes(name, pairs),
-    samples: 28_320_000,
-    quiet: quiet.map(spans => quiet_spans(spans)),
-    splices,
-  }
-}
-
-// The plan for such a guest at the host's rate, with the jump at `at`.
-fn jump_at(at: Size, shift: Int, concern: Str = "") -> Summary {
-  jump = if shift > 0 { "dropout 0>{shift}" } else { "host_gap {-shift}>0" }
-  rest = 28_320_000 - at + min(shift, 0)
-  Summary {
-    concern,
-    segments: "late_start 0>96000, drift {at}>{at}, {jump}, drift {rest}>{rest}, "
-      + "early_end 0>{384_000 - shift}",
-    errors: zeros(8),
-  }
-}
-
 test "a dropout goes on a splice and keeps its length, at any sample rate or drift" with scenarios {
   with_tool(() => {
-    ann = with_lists(
+    ann = late_guest(
       "ann",
       12_000,
       [(11_900_000, 11_950_000)],
@@ -462,8 +339,8 @@ test "a dropout goes on a splice and keeps its length, at any sample rate or dri
 
     output = run_episode([
       Guest { ..ann, sample_rate: 44_100, samples: 26_019_000 },
-      with_lists("bob", 12_000, splices: [14_001_400], step: 2_880_288),
-      with_lists("cat", 0, [], [12_000_000]),
+      late_guest("bob", 12_000, splices: [14_001_400], step: 2_880_288),
+      late_guest("cat", 0, [], [12_000_000]),
     ])
 
     expect output.exit_code == 0 and output.stderr == ""
@@ -495,10 +372,10 @@ test "a dropout goes on a splice and keeps its length, at any sample rate or dri
 test "a splice counts up to both ends of the window, and the nearest wins" with scenarios {
   with_tool(() => {
     output = run_episode([
-      with_lists("ann", 12_000, splices: [11_520_001]),
-      with_lists("bob", 12_000, splices: [14_400_000, 14_400_000]),
-      with_lists("cat", 12_000, splices: [11_520_000, 14_400_001]),
-      with_lists("dan", 12_000, splices: [13_960_000, 11_960_000, 11_600_000]),
+      late_guest("ann", 12_000, splices: [11_520_001]),
+      late_guest("bob", 12_000, splices: [14_400_000, 14_400_000]),
+      late_guest("cat", 12_000, splices: [11_520_000, 14_400_001]),
+      late_guest("dan", 12_000, splices: [13_960_000, 11_960_000, 11_600_000]),
     ])
 
     expect output.exit_code == 0 and output.stderr == ""
@@ -509,15 +386,15 @@ test "a splice counts up to both ends of the window, and the nearest wins" with 
       "dropout 11960000..11960000 in 11520001..14400000 splice",
     ]
     expect summaries(output)
-      == [11_520_001, 14_400_000, 12_960_000, 11_960_000].map(at => jump_at(at, 12_000))
+      == [11_520_001, 14_400_000, 12_960_000, 11_960_000].map(at => late_guest_plan(at, 12_000))
   })
 }
 
 test "a bad entry in either list is refused by name" with scenarios {
   with_tool(() => {
-    expect run_episode([with_lists("ann", 12_000, [(100, 200), (28_000_000, 28_320_001)])])
+    expect run_episode([late_guest("ann", 12_000, [(100, 200), (28_000_000, 28_320_001)])])
       == refused(`"guests[0].quiet[1].end": is past the end of the guest's recording`)
-    expect run_episode([with_lists("ann", 12_000, splices: [12_000_000, 28_320_000])])
+    expect run_episode([late_guest("ann", 12_000, splices: [12_000_000, 28_320_000])])
       == refused(`"guests[0].splices[1]": is past the end of the guest's recording`)
   })
 }
@@ -525,17 +402,17 @@ test "a bad entry in either list is refused by name" with scenarios {
 test "without a splice, a dropout goes to the nearest quiet place" with scenarios {
   with_tool(() => {
     output = run_episode([
-      with_lists("ann", 12_000, [(13_500_000, 13_520_000), (12_000_000, 12_600_000)], [20_000_000]),
-      with_lists("bob", 12_000, [(13_060_000, 13_100_000), (12_800_000, 12_860_000)]),
-      with_lists("cat", 12_000, [(12_900_000, 14_000_000)]),
-      with_lists("dan", 12_000, [(11_000_000, 11_520_001)]),
-      with_lists("eve", 12_000, [(11_000_000, 11_520_000), (14_400_000, 15_000_000)]),
+      late_guest("ann", 12_000, [(13_500_000, 13_520_000), (12_000_000, 12_600_000)], [20_000_000]),
+      late_guest("bob", 12_000, [(13_060_000, 13_100_000), (12_800_000, 12_860_000)]),
+      late_guest("cat", 12_000, [(12_900_000, 14_000_000)]),
+      late_guest("dan", 12_000, [(11_000_000, 11_520_001)]),
+      late_guest("eve", 12_000, [(11_000_000, 11_520_000), (14_400_000, 15_000_000)]),
     ])
 
     starts = [12_600_000, 12_860_000, 12_960_000, 11_520_001, 14_400_000]
     expect output.exit_code == 0 and output.stderr == ""
     expect jumps(output) == starts.map(at => "dropout {at}..{at} in 11520001..14400000 quiet")
-    expect summaries(output) == starts.map(at => jump_at(at, 12_000))
+    expect summaries(output) == starts.map(at => late_guest_plan(at, 12_000))
   })
 }
 
@@ -552,16 +429,16 @@ test "a cut goes to the nearest quiet span that holds all of it" with scenarios 
       (12_490_000, 12_505_000),
     ]
     output = run_episode([
-      with_lists("ann", -12_000, touching, [12_900_000]),
-      with_lists("bob", -12_000, overlapping),
-      with_lists("cat", -12_000, [(14_388_000, 15_000_000)]),
+      late_guest("ann", -12_000, touching, [12_900_000]),
+      late_guest("bob", -12_000, overlapping),
+      late_guest("cat", -12_000, [(14_388_000, 15_000_000)]),
     ])
 
     starts = [13_400_000, 12_493_000, 14_388_000]
     expect output.exit_code == 0 and output.stderr == ""
     expect jumps(output)
       == starts.map(at => "host_gap {at}..{at + 12_000} in 11520001..14400000 quiet")
-    expect summaries(output) == starts.map(at => jump_at(at, -12_000))
+    expect summaries(output) == starts.map(at => late_guest_plan(at, -12_000))
   })
 }
 
@@ -569,10 +446,10 @@ test "a cut goes to the nearest quiet span that holds all of it" with scenarios 
 test "a jump with no place stays halfway, and a long one is long anywhere" with scenarios {
   with_tool(() => {
     output = run_episode([
-      with_lists("ann", -12_000, [(11_000_000, 11_532_000), (14_388_001, 15_000_000)]),
-      with_lists("bob", 12_000, []),
-      with_lists("cat", 48_001, []),
-      with_lists("dan", 48_001, [], [12_000_000]),
+      late_guest("ann", -12_000, [(11_000_000, 11_532_000), (14_388_001, 15_000_000)]),
+      late_guest("bob", 12_000, []),
+      late_guest("cat", 48_001, []),
+      late_guest("dan", 48_001, [], [12_000_000]),
     ])
 
     expect output.exit_code == 1 and output.stderr.contains("ann")
@@ -583,10 +460,10 @@ test "a jump with no place stays halfway, and a long one is long anywhere" with 
       "dropout 12000000..12000000 in 11520001..14400000 splice",
     ]
     expect summaries(output) == [
-      jump_at(12_954_000, -12_000, "in_speech"),
-      jump_at(12_960_000, 12_000, "in_speech"),
-      jump_at(12_960_000, 48_001, "long_jump"),
-      jump_at(12_000_000, 48_001, "long_jump"),
+      late_guest_plan(12_954_000, -12_000, "in_speech"),
+      late_guest_plan(12_960_000, 12_000, "in_speech"),
+      late_guest_plan(12_960_000, 48_001, "long_jump"),
+      late_guest_plan(12_000_000, 48_001, "long_jump"),
     ]
   })
 }
@@ -622,24 +499,6 @@ test "each jump moves in its own window, and a bad match that one passes gets a 
       },
     ]
   })
-}
-
-// Runs the command with `--allow-unsure-ends`, and checks that it prints the same plan without.
-fn run_allowing_ends(guests: [Guest]) -> CommandResult {
-  output = run_episode(guests, "--allow-unsure-ends")
-  expect output.stdout == run_episode(guests).stdout
-  output
-}
-
-// The last two of this guest's ten matches are off together.
-fn with_unsure_end(name: Str) -> Guest { ten_minutes(name, spaced(zeros(8) + [9600, 9600])) }
-
-fn unsure_end_plan() -> Summary {
-  Summary {
-    concern: "unsure_end",
-    segments: "drift 28800000>28800000",
-    errors: zeros(8) + [-9600, -9600],
-  }
 }
 
 test "an unsure end is let through only with the option, and stays in the plan" with scenarios {
@@ -733,9 +592,9 @@ test "the option changes nothing for the other five concerns" with scenarios {
         ),
         "lasting_error",
       ),
-      (with_jump("cat", dropout: 48_001), "long_jump"),
+      (guest_at_44100("cat", dropout: 48_001), "long_jump"),
       (with_drift("dan", 2001), "odd_drift"),
-      (with_lists("eve", 12_000, []), "in_speech"),
+      (late_guest("eve", 12_000, []), "in_speech"),
     )
 
     output = run_episode([guest], "--allow-unsure-ends")
@@ -745,21 +604,13 @@ test "the option changes nothing for the other five concerns" with scenarios {
   })
 }
 
-// Adds two matches after the guest's last, which the host has later by 9,600 samples.
-fn and_unsure_end(guest: Guest, step: (Size, Size) = (2_400_000, 2_205_000)) -> Guest {
-  last = guest.matches[guest.matches.size - 1]
-  more = spaced([9600, 9600], step)
-    .map(pair => Match { host: last.host + pair.0, guest: last.guest + pair.1 })
-  Guest { ..guest, matches: guest.matches + more }
-}
-
 test "an unsure end doesn't let through a long jump that it hides" with scenarios {
   with_tool(() => {
     output = run_allowing_ends([
-      and_unsure_end(with_jump("ann", dropout: 48_000)),
-      and_unsure_end(with_jump("bob", dropout: 48_001)),
-      and_unsure_end(with_jump("cat", host_gap: 44_100)),
-      and_unsure_end(with_jump("dan", host_gap: 44_101)),
+      append_unsure_end(guest_at_44100("ann", dropout: 48_000)),
+      append_unsure_end(guest_at_44100("bob", dropout: 48_001)),
+      append_unsure_end(guest_at_44100("cat", host_gap: 44_100)),
+      append_unsure_end(guest_at_44100("dan", host_gap: 44_101)),
     ])
 
     expect summaries(output).all(each => each.concern == "unsure_end")
@@ -788,10 +639,17 @@ test "an unsure end doesn't let through an odd drift that it hides" with scenari
 test "an unsure end doesn't let through a jump in speech that it hides" with scenarios {
   with_tool(() => {
     output = run_allowing_ends([
-      Guest { ..and_unsure_end(with_jump("ann", dropout: 4800)), quiet: [] },
-      Guest { ..and_unsure_end(with_jump("bob", dropout: 4800)), quiet: [], splices: [7_000_000] },
-      and_unsure_end(with_jump("cat", host_gap: 4410)),
-      Guest { ..and_unsure_end(with_jump("dan", host_gap: 4410)), quiet: quiet_spans([(0, 9)]) },
+      Guest { ..append_unsure_end(guest_at_44100("ann", dropout: 4800)), quiet: [] },
+      Guest {
+        ..append_unsure_end(guest_at_44100("bob", dropout: 4800)),
+        quiet: [],
+        splices: [7_000_000],
+      },
+      append_unsure_end(guest_at_44100("cat", host_gap: 4410)),
+      Guest {
+        ..append_unsure_end(guest_at_44100("dan", host_gap: 4410)),
+        quiet: quiet_spans([(0, 9)]),
+      },
     ])
 
     expect summaries(output).all(each => each.concern == "unsure_end")
@@ -827,29 +685,6 @@ test "the option is in the help, takes no value and doesn't excuse bad input" wi
   })
 }
 
-// A guest who started two seconds late and recorded for an hour. The matches are evenly spread, and
-// the host has each later by one of `shifts`.
-fn an_hour(name: Str, shifts: [Int]) -> Guest {
-  step = 172_800_000 / shifts.size
-  matches = List.filled_by(shifts.size, i => {
-    guest = i * step + step / 2
-    Match { host: guest + 96_000 + shifts[i], guest }
-  })
-
-  Guest { name, sample_rate: 48_000, samples: 172_800_000, matches }
-}
-
-const hour_host = host_with(172_896_000)
-
-// The plan that plays such a guest's hour straight through.
-fn without_jumps(shifts: [Int], concern: Str = "") -> Summary {
-  Summary {
-    concern,
-    segments: "late_start 0>96000, drift 172800000>172800000",
-    errors: shifts.map(shift => -shift),
-  }
-}
-
 test "three missed matches at an end or around a jump get a warning, even if they disagree"
     with scenarios {
   with_tool(() => {
@@ -857,9 +692,9 @@ test "three missed matches at an end or around a jump get a warning, even if the
     at_start = [192_000, 48_000, 96_000] + zeros(12)
     output = run_episode(
       [
-        an_hour("ann", at_end),
-        an_hour("bob", at_start),
-        an_hour("cat", zeros(6) + [4800, 9600, 14_400] + List.filled(6, 24_000)),
+        hour_guest("ann", at_end),
+        hour_guest("bob", at_start),
+        hour_guest("cat", zeros(6) + [4800, 9600, 14_400] + List.filled(6, 24_000)),
       ],
       host: hour_host,
     )
@@ -867,8 +702,8 @@ test "three missed matches at an end or around a jump get a warning, even if the
     expect output.exit_code == 1 and output.stderr.contains("cat")
     expect jumps(output) == ["", "", "dropout 86400000..86400000 in 63360001..109440000 halfway"]
     expect summaries(output) == [
-      without_jumps(at_end, "lasting_error"),
-      without_jumps(at_start, "lasting_error"),
+      hour_guest_plan(at_end, "lasting_error"),
+      hour_guest_plan(at_start, "lasting_error"),
       Summary {
         concern: "lasting_error",
         segments: "late_start 0>96000, drift 86400000>86400000, dropout 0>24000, "
@@ -886,9 +721,9 @@ test "missed matches that disagree pass inside one stretch, or if there are only
     at_end = zeros(13) + [48_000, 96_000]
     output = run_episode(
       [
-        an_hour("ann", inside),
-        an_hour("bob", at_end),
-        an_hour("cat", zeros(6) + [4800, 9600] + List.filled(7, 24_000)),
+        hour_guest("ann", inside),
+        hour_guest("bob", at_end),
+        hour_guest("cat", zeros(6) + [4800, 9600] + List.filled(7, 24_000)),
       ],
       host: hour_host,
     )
@@ -896,8 +731,8 @@ test "missed matches that disagree pass inside one stretch, or if there are only
     expect output.exit_code == 0 and output.stderr == ""
     expect jumps(output) == ["", "", "dropout 80640000..80640000 in 63360001..97920000 halfway"]
     expect summaries(output) == [
-      without_jumps(inside),
-      without_jumps(at_end),
+      hour_guest_plan(inside),
+      hour_guest_plan(at_end),
       Summary {
         segments: "late_start 0>96000, drift 80640000>80640000, dropout 0>24000, "
           + "drift 92136000>92136000, after_host 24000>0",
@@ -910,14 +745,14 @@ test "missed matches that disagree pass inside one stretch, or if there are only
 test "three missed matches at an end aren't an unsure end that can be allowed" with scenarios {
   with_tool(() => {
     shifts = zeros(12) + [48_000, 96_000, 96_000]
-    output = run_episode([an_hour("ann", shifts)], "--allow-unsure-ends", host: hour_host)
+    output = run_episode([hour_guest("ann", shifts)], "--allow-unsure-ends", host: hour_host)
     expect output.exit_code == 1 and output.stderr.contains("ann")
-    expect summaries(output) == [without_jumps(shifts, "lasting_error")]
+    expect summaries(output) == [hour_guest_plan(shifts, "lasting_error")]
   })
 }
 
 // Of 60 matches, `x` is half a second late and `y` is 0.3 s early. The rest are exact.
-fn with_bursts(pattern: Str) -> List<Int> {
+fn burst_shifts(pattern: Str) -> List<Int> {
   pattern.pad_end(60, '.').bytes.map(mark => match mark {
     'x' => 24_000
     'y' => -14_400
@@ -927,12 +762,12 @@ fn with_bursts(pattern: Str) -> List<Int> {
 
 test "bursts of bad matches that are close together get a warning, and no jump" with scenarios {
   with_tool(() => {
-    ann = with_bursts("....................xxyx..xxxxx..xxxxx")
-    bob = with_bursts("....xxxxxx..xxxx")
-    output = run_episode([an_hour("ann", ann), an_hour("bob", bob)], host: hour_host)
+    ann = burst_shifts("....................xxyx..xxxxx..xxxxx")
+    bob = burst_shifts("....xxxxxx..xxxx")
+    output = run_episode([hour_guest("ann", ann), hour_guest("bob", bob)], host: hour_host)
     expect output.exit_code == 1 and output.stderr.contains("bob")
     expect summaries(output)
-      == [without_jumps(ann, "lasting_error"), without_jumps(bob, "lasting_error")]
+      == [hour_guest_plan(ann, "lasting_error"), hour_guest_plan(bob, "lasting_error")]
   })
 }
 
@@ -961,7 +796,7 @@ test "one bad match among clusters leaves the plan as it is without it" with sce
 
 test "a cut that's placed halfway gets a warning, even with no quiet list" with scenarios {
   with_tool(() => {
-    output = run_episode([an_hour("ann", [24_000, 24_000] + zeros(13))], host: hour_host)
+    output = run_episode([hour_guest("ann", [24_000, 24_000] + zeros(13))], host: hour_host)
     expect output.exit_code == 1 and output.stderr == warning_for("ann", :in_speech)
     expect jumps(output) == ["host_gap 23028000..23052000 in 17280001..28800000 halfway"]
     expect summaries(output) == [
@@ -978,7 +813,7 @@ test "a cut that's placed halfway gets a warning, even with no quiet list" with 
 test "an unsure end doesn't let through a cut that it hides, even with no quiet list"
     with scenarios {
   with_tool(() => {
-    guest = an_hour("ann", zeros(6) + List.filled(7, -12_000) + [9600, 9600])
+    guest = hour_guest("ann", zeros(6) + List.filled(7, -12_000) + [9600, 9600])
     output = run_episode([guest], "--allow-unsure-ends", host: hour_host)
     expect output.exit_code == 1 and output.stderr == warning_for("ann", :in_speech)
     expect jumps(output) == ["host_gap 69114000..69126000 in 63360001..74880000 halfway"]
