@@ -6,14 +6,13 @@ import ./command/guests {
   ten_minutes, unsure_end_plan, with_drift, with_unsure_end, zeros,
 }
 import ./command/running {
-  Summary, episode_json, guest_plans, jumps, refused, run_allowing_ends, run_episode, summaries,
-  warning_for,
+  Summary, episode_json, jumps, refused, run_allowing_ends, run_episode, summaries, warning_for,
 }
-import ./episode { Guest, Match }
+import ./episode { Guest }
 import ./helpers { drifting, quiet_spans }
 
 // The file "in" has an episode that gets a plan with no concern.
-fn with_tool(scene: fn()) {
+pub fn with_tool(scene: fn()) {
   input = episode_json([short_guest(drifting([0, 0]))], short_host)
   scenarios.run(main, autostart: false, files: [("in", input)], scene)
 }
@@ -50,40 +49,6 @@ test "the tolerance is counted at the host's sample rate, whatever a guest's is"
   })
 }
 
-test "a doubtful plan is still written, with a warning and exit code 1" with scenarios {
-  with_tool(() => {
-    doubtful = run_episode([short_guest(drifting([0, 0, 0, 0, 0, 9000, 9000]))], host: short_host)
-    expect doubtful.exit_code == 1 and doubtful.stdout.contains(`"concern": "poor_fit"`)
-    expect doubtful.stderr == warning_for("ann", :poor_fit)
-  })
-}
-
-// The plan can follow only one of the two matches, and skips the other with most of the recording.
-test "two matches that contradict each other get a warning" with scenarios {
-  with_tool(() => {
-    first = each(Match { host: 480_000, guest: 480_000 }, Match { host: 0, guest: 0 })
-    matches = [first, Match { host: 500_000, guest: 9_500_000 }]
-    doubtful = run_episode([short_guest(matches)], host: short_host)
-    expect doubtful.exit_code == 1 and doubtful.stdout.contains(`"concern": "poor_fit"`)
-  })
-}
-
-test "each doubtful guest gets a warning, wherever they come in the episode" with scenarios {
-  with_tool(() => {
-    steady = drifting_guest("ann", [0, 0, 0])
-    poor = drifting_guest("bo", [0, 0, 0, 0, 0, 9000, 9000])
-    lasting = drifting_guest("cy", [0, 0, 0, 0, 0, 9000, 9000, 9000, 0, 0, 0, 0])
-
-    last = run_episode([steady, poor], host: drifting_host)
-    expect last.exit_code == 1 and last.stderr == warning_for("bo", :poor_fit)
-    both = run_episode([lasting, poor, steady], host: drifting_host)
-    expect both.exit_code == 1
-      and both.stderr == warning_for("cy", :lasting_error) + warning_for("bo", :poor_fit)
-    expect guest_plans(both).map(each => (each.name, each.concern))
-      == [("cy", :lasting_error), ("bo", :poor_fit), ("ann", none)]
-  })
-}
-
 test "an episode with no guests has an empty plan" with scenarios {
   with_tool(() => {
     empty = `{"sample_rate":48000,"samples":13100000,"tolerance_samples":240,"guests":[]}`
@@ -113,175 +78,6 @@ test "lost output is reported with 3" with scenarios {
   })
 }
 
-// In the host's order, good matches come between the three bad ones.
-test "matches are in a row by their order in the guest's recording" with scenarios {
-  with_tool(() => {
-    pairs = spaced(zeros(4) + List.filled(3, 5_000_000) + zeros(5))
-    output = run_episode([ten_minutes("ann", pairs)])
-    expect output.exit_code == 1 and output.stderr.contains("ann")
-    expect summaries(output) == [
-      Summary {
-        concern: "lasting_error",
-        segments: "drift 28800000>28800000",
-        errors: zeros(4) + List.filled(3, -5_000_000) + zeros(5),
-      },
-    ]
-  })
-}
-
-test "skipped matches can agree when the guest's sample rate isn't the host's" with scenarios {
-  with_tool(() => {
-    pairs = spaced(zeros(9), (2_400_000, 2_205_000))
-      + [(1_200_000, 27_342_000), (1_680_000, 27_783_000), (2_160_000, 28_224_000)]
-    output = run_episode([Guest { ..ten_minutes("ann", pairs, 44_100), samples: 30_000_000 }])
-    expect output.exit_code == 1 and output.stderr.contains("ann")
-    expect summaries(output) == [
-      Summary {
-        concern: "lasting_error",
-        segments: "drift 26460000>28800000, after_host 3540000>0",
-        errors: zeros(9) + [27_600_000, 27_120_000, 26_640_000],
-      },
-    ]
-  })
-}
-
-test "a plan that cuts ten seconds from the middle gets a warning" with scenarios {
-  with_tool(() => {
-    output = run_episode([ten_minutes("ann", spaced([480_000, 480_000] + zeros(10)))])
-    expect output.exit_code == 1
-    expect output.stderr == warning_for("ann", :long_jump)
-    expect summaries(output) == [
-      Summary {
-        concern: "long_jump",
-        segments: "late_start 0>480000, drift 4760000>4760000, host_gap 480000>0, "
-          + "drift 23560000>23560000",
-        errors: zeros(12),
-      },
-    ]
-  })
-}
-
-test "a jump of exactly a second isn't long, and one that's a sample longer is" with scenarios {
-  with_tool(() => {
-    output = run_episode([
-      guest_at_44100("ann", dropout: 48_000),
-      guest_at_44100("bob", dropout: 48_001),
-      guest_at_44100("cat", host_gap: 44_100),
-      guest_at_44100("dan", host_gap: 44_101),
-    ])
-
-    expect output.exit_code == 1 and output.stderr.contains("dan")
-    plans = summaries(output)
-    expect plans.map(each => each.concern) == ["", "long_jump", "in_speech", "long_jump"]
-    expect plans.all(each => each.drift_ppm == 0.0 and each.errors == zeros(6))
-    expect plans.map(each => each.segments) == [
-      "drift 7717500>8400000, dropout 0>48000, drift 18698400>20352000, after_host 44100>0",
-      "drift 7717500>8400000, dropout 0>48001, drift 18698399>20351999, after_host 44101>0",
-      "drift 7717500>8400000, host_gap 44100>0, drift 18698400>20352000, early_end 0>48000",
-      "drift 7717500>8400000, host_gap 44101>0, drift 18698399>20351999, early_end 0>48001",
-    ]
-  })
-}
-
-// Half a second was lost between the two clusters.
-test "a dropout that passes for a large drift gets a warning" with scenarios {
-  with_tool(() => {
-    early: List<(Size, Size)> = [(480_000, 480_000), (528_000, 528_000), (576_000, 576_000)]
-    late: List<(Size, Size)> = [
-      (28_024_000, 28_000_000),
-      (28_072_000, 28_048_000),
-      (28_120_000, 28_096_000),
-    ]
-    output = run_episode([ten_minutes("ann", early + late)])
-    expect output.exit_code == 1
-    expect output.stderr == warning_for("ann", :odd_drift)
-    expect summaries(output) == [
-      Summary {
-        concern: "odd_drift",
-        drift_ppm: -871.333,
-        segments: "before_host 460>0, drift 28774905>28800000, after_host 24635>0",
-        errors: [-42, 0, 42, -41, 1, 43],
-      },
-    ]
-  })
-}
-
-test "200 ppm, a late start and stray matches at the end all pass" with scenarios {
-  with_tool(() => {
-    output = run_episode([
-      with_drift("ann", 2000),
-      with_drift("bob", -2000),
-      ten_minutes("cat", spaced(List.filled(7, 480_000) + [504_000])),
-      ten_minutes("dan", spaced(zeros(6) + [24_000, 24_241])),
-    ])
-
-    expect output.exit_code == 0 and output.stderr == ""
-    expect summaries(output) == [
-      Summary {
-        drift_ppm: 200.0,
-        segments: "drift 28800000>28794241, early_end 0>5759",
-        errors: zeros(3),
-      },
-      Summary {
-        drift_ppm: -200.0,
-        segments: "drift 28794240>28800000, after_host 5760>0",
-        errors: zeros(3),
-      },
-      Summary {
-        segments: "late_start 0>480000, drift 28320000>28320000, after_host 480000>0",
-        errors: zeros(7) + [-24_000],
-      },
-      Summary { segments: "drift 28800000>28800000", errors: zeros(6) + [-24_000, -24_241] },
-    ]
-  })
-}
-
-// Bob's are at the start of his recording, though they're last in the list and in the host's.
-test "two matches that are off together at either end get a warning" with scenarios {
-  with_tool(() => {
-    output = run_episode([
-      ten_minutes("ann", spaced(zeros(10) + [24_000, 24_000])),
-      ten_minutes("bob", spaced([20_000_000, 20_000_240] + zeros(6)).reversed()),
-    ])
-
-    expect output.exit_code == 1
-    expect output.stderr == warning_for("ann", :unsure_end) + warning_for("bob", :unsure_end)
-    segments = "drift 28800000>28800000"
-    expect summaries(output) == [
-      Summary { concern: "unsure_end", segments, errors: zeros(10) + [-24_000, -24_000] },
-      Summary { concern: "unsure_end", segments, errors: zeros(6) + [-20_000_240, -20_000_000] },
-    ]
-  })
-}
-
-test "an unsure end comes before a long jump, and that before an odd drift" with scenarios {
-  with_tool(() => {
-    pairs = spaced(zeros(3) + List.filled(3, 96_000) + [120_000, 120_000], (2_000_000, 2_001_000))
-    output = run_episode([
-      ten_minutes("ann", pairs),
-      ten_minutes("bob", pairs[..6]),
-      with_drift("cat", 2001),
-    ])
-    expect output.exit_code == 1 and output.stderr.contains("cat")
-    segments = "drift 7003500>7000000, dropout 0>96000, drift 21714852>21704000, after_host 81648>0"
-    expect summaries(output) == [
-      Summary {
-        concern: "unsure_end",
-        drift_ppm: 500.0,
-        segments,
-        errors: zeros(6) + [-24_000, -24_000],
-      },
-      Summary { concern: "long_jump", drift_ppm: 500.0, segments, errors: zeros(6) },
-      Summary {
-        concern: "odd_drift",
-        drift_ppm: 200.1,
-        segments: "drift 28800000>28794238, early_end 0>5762",
-        errors: zeros(3),
-      },
-    ]
-  })
-}
-
 test "a jump's two fields come last, and no other segment has them" with scenarios {
   with_tool(() => {
     output = run_episode([guest_at_44100("ann", dropout: 48_000)])
@@ -296,34 +92,6 @@ test "a jump's two fields come last, and no other segment has them" with scenari
       )
 
     expect output.stdout.count("window") == 1 and output.stdout.count("placed") == 1
-  })
-}
-
-test "a dropout in speech is a concern only with a quiet list, and comes after the others"
-    with scenarios {
-  with_tool(() => {
-    pairs = spaced(zeros(3) + List.filled(3, 9600), (2_000_000, 2_001_000))
-    output = run_episode([
-      Guest { ..guest_at_44100("ann", host_gap: 441), quiet: [] },
-      Guest {
-        ..guest_at_44100("bob", host_gap: 441),
-        quiet: quiet_spans([(7_717_500, 7_717_941)]),
-      },
-      Guest { ..guest_at_44100("cat", dropout: 4800), splices: [5] },
-      Guest { ..guest_at_44100("dan", dropout: 4800), quiet: [], splices: [7_717_500] },
-      Guest { ..ten_minutes("eve", pairs), quiet: [] },
-    ])
-
-    expect output.exit_code == 1
-    expect output.stderr.starts_with(warning_for("ann", :in_speech))
-    expect summaries(output).map(each => each.concern) == ["in_speech", "", "", "", "odd_drift"]
-    expect jumps(output) == [
-      "host_gap 7717500..7717941 in 6615001..8820441 halfway",
-      "host_gap 7717500..7717941 in 6615001..8820441 quiet",
-      "dropout 7717500..7717500 in 6615001..8820000 halfway",
-      "dropout 7717500..7717500 in 6615001..8820000 splice",
-      "dropout 7003500..7003500 in 6003001..8004000 halfway",
-    ]
   })
 }
 
@@ -685,128 +453,12 @@ test "the option is in the help, takes no value and doesn't excuse bad input" wi
   })
 }
 
-test "three missed matches at an end or around a jump get a warning, even if they disagree"
-    with scenarios {
-  with_tool(() => {
-    at_end = zeros(16) + [48_000, 96_000, 96_000, 192_000]
-    at_start = [192_000, 48_000, 96_000] + zeros(12)
-    output = run_episode(
-      [
-        hour_guest("ann", at_end),
-        hour_guest("bob", at_start),
-        hour_guest("cat", zeros(6) + [4800, 9600, 14_400] + List.filled(6, 24_000)),
-      ],
-      host: hour_host,
-    )
-
-    expect output.exit_code == 1 and output.stderr.contains("cat")
-    expect jumps(output) == ["", "", "dropout 86400000..86400000 in 63360001..109440000 halfway"]
-    expect summaries(output) == [
-      hour_guest_plan(at_end, "lasting_error"),
-      hour_guest_plan(at_start, "lasting_error"),
-      Summary {
-        concern: "lasting_error",
-        segments: "late_start 0>96000, drift 86400000>86400000, dropout 0>24000, "
-          + "drift 86376000>86376000, after_host 24000>0",
-        errors: zeros(6) + [-4800, 14_400, 9600] + zeros(6),
-      },
-    ]
-  })
-}
-
-test "missed matches that disagree pass inside one stretch, or if there are only two"
-    with scenarios {
-  with_tool(() => {
-    inside = zeros(6) + [4800, 9600, 14_400] + zeros(6)
-    at_end = zeros(13) + [48_000, 96_000]
-    output = run_episode(
-      [
-        hour_guest("ann", inside),
-        hour_guest("bob", at_end),
-        hour_guest("cat", zeros(6) + [4800, 9600] + List.filled(7, 24_000)),
-      ],
-      host: hour_host,
-    )
-
-    expect output.exit_code == 0 and output.stderr == ""
-    expect jumps(output) == ["", "", "dropout 80640000..80640000 in 63360001..97920000 halfway"]
-    expect summaries(output) == [
-      hour_guest_plan(inside),
-      hour_guest_plan(at_end),
-      Summary {
-        segments: "late_start 0>96000, drift 80640000>80640000, dropout 0>24000, "
-          + "drift 92136000>92136000, after_host 24000>0",
-        errors: zeros(6) + [-4800, 14_400] + zeros(7),
-      },
-    ]
-  })
-}
-
 test "three missed matches at an end aren't an unsure end that can be allowed" with scenarios {
   with_tool(() => {
     shifts = zeros(12) + [48_000, 96_000, 96_000]
     output = run_episode([hour_guest("ann", shifts)], "--allow-unsure-ends", host: hour_host)
     expect output.exit_code == 1 and output.stderr.contains("ann")
     expect summaries(output) == [hour_guest_plan(shifts, "lasting_error")]
-  })
-}
-
-// Of 60 matches, `x` is half a second late and `y` is 0.3 s early. The rest are exact.
-fn burst_shifts(pattern: Str) -> List<Int> {
-  pattern.pad_end(60, '.').bytes.map(mark => match mark {
-    'x' => 24_000
-    'y' => -14_400
-    else => 0
-  })
-}
-
-test "bursts of bad matches that are close together get a warning, and no jump" with scenarios {
-  with_tool(() => {
-    ann = burst_shifts("....................xxyx..xxxxx..xxxxx")
-    bob = burst_shifts("....xxxxxx..xxxx")
-    output = run_episode([hour_guest("ann", ann), hour_guest("bob", bob)], host: hour_host)
-    expect output.exit_code == 1 and output.stderr.contains("bob")
-    expect summaries(output)
-      == [hour_guest_plan(ann, "lasting_error"), hour_guest_plan(bob, "lasting_error")]
-  })
-}
-
-// 480 samples were lost before the sixth match, and the third is 960 samples early.
-test "one bad match among clusters leaves the plan as it is without it" with scenarios {
-  with_tool(() => {
-    seconds = [600, 610, 620, 1200, 1210, 1220, 1500, 1510]
-    shifts = [0, 0, -960, 0, 0, 480, 480, 480]
-    matches = List.filled_by(8, i => {
-      Match { host: seconds[i] * 48_000 + 96_000 + shifts[i], guest: seconds[i] * 48_000 }
-    })
-
-    guest = Guest { name: "ann", sample_rate: 48_000, samples: 172_800_000, matches }
-    output = run_episode([guest], host: host_with(172_944_000))
-    expect jumps(output) == ["dropout 58320000..58320000 in 58080001..58560000 halfway"]
-    expect output.exit_code == 0 and output.stderr == ""
-    expect summaries(output) == [
-      Summary {
-        segments: "late_start 0>96000, drift 58320000>58320000, dropout 0>480, "
-          + "drift 114480000>114480000, early_end 0>47520",
-        errors: [0, 0, 960] + zeros(5),
-      },
-    ]
-  })
-}
-
-test "a cut that's placed halfway gets a warning, even with no quiet list" with scenarios {
-  with_tool(() => {
-    output = run_episode([hour_guest("ann", [24_000, 24_000] + zeros(13))], host: hour_host)
-    expect output.exit_code == 1 and output.stderr == warning_for("ann", :in_speech)
-    expect jumps(output) == ["host_gap 23028000..23052000 in 17280001..28800000 halfway"]
-    expect summaries(output) == [
-      Summary {
-        concern: "in_speech",
-        segments: "late_start 0>120000, drift 23028000>23028000, host_gap 24000>0, "
-          + "drift 149748000>149748000",
-        errors: zeros(15),
-      },
-    ]
   })
 }
 
@@ -825,47 +477,5 @@ test "an unsure end doesn't let through a cut that it hides, even with no quiet 
         errors: zeros(13) + [-21_600, -21_600],
       },
     ]
-  })
-}
-
-// The host lacks the guest's audio from 100 s to 130 s. The `good` matches are exact.
-fn with_host_gap(name: Str, good: Size, bad: [Match]) -> Guest {
-  matches = List.filled_by(good, i => Match {
-    host: (10 * i + 7) * 48_000,
-    guest: (10 * i + if i < 10 { 5 } else { 35 }) * 48_000,
-  })
-
-  Guest { name, sample_rate: 48_000, samples: (10 * good + 30) * 48_000, matches: matches + bad }
-}
-
-// Ann's bad match has the offset from before the gap, and Bob's has the one from after it.
-test "one bad match inside a host gap is skipped, and leaves the plan as it is" with scenarios {
-  with_tool(() => {
-    good = each(27, 357)
-    guests = [
-      with_host_gap("ann", good, [Match { host: 131 * 48_000, guest: 129 * 48_000 }]),
-      with_host_gap("bob", good, [Match { host: 73 * 48_000, guest: 101 * 48_000 }]),
-      with_host_gap("cat", good, []),
-    ]
-
-    output = run_episode(guests, host: host_with((10 * good + 2) * 48_000))
-    expect jumps(output)
-      == List<Text>.filled(3, "host_gap 4800000..6240000 in 4560001..6480000 halfway")
-    expect output.exit_code == 1
-    expect output.stderr == guests.map(guest => warning_for(guest.name, :long_jump)).join("")
-    rest = (good - 10) * 480_000
-    true_plan = Summary {
-      concern: "long_jump",
-      segments: "late_start 0>96000, drift 4800000>4800000, host_gap 1440000>0, "
-        + "drift {rest}>{rest}",
-      errors: zeros(good),
-    }
-
-    expect summaries(output) == [
-      Summary { ..true_plan, errors: zeros(good) + [-1_392_000] },
-      Summary { ..true_plan, errors: zeros(good) + [1_392_000] },
-      true_plan,
-    ]
-    expect guest_plans(output)[..2].all(each => each.matches[good].status == :skipped)
   })
 }
