@@ -64,25 +64,6 @@ pub fn late_guest_plan(at: Size, shift: Int, concern: Str = "") -> Summary {
   }
 }
 
-// The last two of this guest's ten matches are off together.
-pub fn with_unsure_end(name: Str) -> Guest { ten_minutes(name, spaced(zeros(8) + [9600, 9600])) }
-
-pub fn unsure_end_plan() -> Summary {
-  Summary {
-    concern: "unsure_end",
-    segments: "drift 28800000>28800000",
-    errors: zeros(8) + [-9600, -9600],
-  }
-}
-
-// Adds two matches after the guest's last, which the host has later by 9,600 samples.
-pub fn append_unsure_end(guest: Guest, step: (Size, Size) = (2_400_000, 2_205_000)) -> Guest {
-  last = guest.matches[guest.matches.size - 1]
-  more = spaced([9600, 9600], step)
-    .map(pair => Match { host: last.host + pair.0, guest: last.guest + pair.1 })
-  Guest { ..guest, matches: guest.matches + more }
-}
-
 pub const short_host = host_with(10_006_000)
 
 // With `drifting` matches, this guest's audio ends just where `short_host`'s does.

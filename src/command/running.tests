@@ -14,13 +14,6 @@ pub fn run_episode(guests: [Guest], args: Str = "", host: Host = ten_minute_host
   run_command(args, input: episode_json(guests, host))
 }
 
-// Runs the command with `--allow-unsure-ends`, and checks that it prints the same plan without.
-pub fn run_allowing_ends(guests: [Guest]) -> CommandResult {
-  output = run_episode(guests, "--allow-unsure-ends")
-  expect output.stdout == run_episode(guests).stdout
-  output
-}
-
 pub fn refused(message: Str) -> CommandResult {
   CommandResult { exit_code: 2, stderr: "driftplan: {message}\n" }
 }
