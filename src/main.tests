@@ -1,10 +1,15 @@
 // These tests run the real main, and the real Python, on a simulated machine. Here are those of
 // the input, the output and the tolerance. Each other subject has a file in command/.
 import server/scenarios { CommandResult, run_command, start_command }
-import ./command/guests { drifting_guest, drifting_host, late_guest, short_guest, short_host }
-import ./command/running { episode_json, refused, run_episode }
-import ./episode { Guest }
-import ./helpers { drifting }
+import ./command/guests {
+  drifting_guest, drifting_host, host_with, late_guest, short_guest, short_host, spaced,
+  ten_minutes, zeros,
+}
+import ./command/running {
+  Summary, episode_json, guest_plans, jumps, refused, run_episode, summaries,
+}
+import ./episode { Guest, Host }
+import ./helpers { drifting, matches_at }
 
 // The file "in" has an episode that gets a plan with no concern.
 pub fn with_tool(scene: fn()) {
@@ -37,10 +42,41 @@ test "an episode with no guests has an empty plan" with scenarios {
   })
 }
 
+test "null lists count as left out, and unknown fields are ignored" with scenarios {
+  with_tool(() => {
+    pairs = spaced(zeros(4) + List.filled(4, 12_000))
+    guest = Guest { ..ten_minutes("ann", pairs), samples: 28_788_000 }
+    input = episode_json([guest])
+      .replace(`"splices":[]`, `"quiet":null,"splices":null,"microphone":"usb"`)
+      .replace(`"guests"`, `"title":"Episode 12","guests"`)
+    expect input.contains("microphone") and input.contains("title")
+
+    output = run_command("", input)
+    expect output.exit_code == 0 and output == run_episode([guest])
+    expect jumps(output) == ["dropout 9000000..9000000 in 8000001..10000000 halfway"]
+    segments = "drift 9000000>9000000, dropout 0>12000, drift 19788000>19788000"
+    expect summaries(output) == [Summary { segments, errors: zeros(8) }]
+  })
+}
+
 test "the tolerance is rounded up to whole samples" with scenarios {
   with_tool(() => {
     expect run_command("in --tolerance 20ms").stdout.contains(`"tolerance_samples": 960,`)
     expect run_command("in --tolerance 1us").stdout.contains(`"tolerance_samples": 1,`)
+  })
+}
+
+// A millisecond is 44.1 samples here.
+test "a match is in step up to the rounded tolerance" with scenarios {
+  with_tool(() => {
+    guest = ten_minutes("ann", spaced([0, 0, 45, 0, 0, 0, -46, 0, 0]), 44_100)
+    host = Host { sample_rate: 44_100, samples: 26_460_000 }
+    output = run_episode([guest], "--tolerance 1ms", host)
+    expect output.exit_code == 0 and output.stdout.contains(`"tolerance_samples": 45,`)
+    expect summaries(output)
+      == [Summary { segments: "drift 26460000>26460000", errors: [0, 0, -45, 0, 0, 0, 46, 0, 0] }]
+    expect guest_plans(output)[0].matches
+      .all(each => each.status == if each.guest == 14_000_000 { :off } else { :in_step })
   })
 }
 
@@ -62,6 +98,24 @@ test "bad input is refused with 2, and no plan" with scenarios {
       == refused("--tolerance is too long to count in samples")
     zero = run_command("in --tolerance 0ms")
     expect zero.exit_code == 2 and zero.stderr.contains("must be more than zero")
+  })
+}
+
+test "a repeated name, or a match just past the host's end, is refused by name" with scenarios {
+  with_tool(() => {
+    host = host_with(480_000)
+    ann = Guest {
+      name: "ann",
+      sample_rate: 48_000,
+      samples: 480_000,
+      matches: matches_at([(0, 0)]),
+    }
+
+    expect run_episode([ann, ann], host: host)
+      == refused(`"guests[1].name": another guest has this name`)
+    matches = matches_at([(479_999, 479_999), (480_000, 479_999)])
+    expect run_episode([Guest { ..ann, matches }], host: host)
+      == refused(`"guests[0].matches[1].host": is past the end of the host's recording`)
   })
 }
 

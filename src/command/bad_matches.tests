@@ -2,8 +2,27 @@
 import server/scenarios
 import ../episode { Guest, Match }
 import ../main { with_tool }
-import ./guests { host_with, hour_guest, hour_guest_plan, hour_host, zeros }
+import ./guests { host_with, hour_guest, hour_guest_plan, hour_host, spaced, ten_minutes, zeros }
 import ./running { Summary, guest_plans, jumps, run_episode, summaries, warning_for }
+
+// Three copies of Ann's bad match aren't three misses, and two of each of Bob's confirm no jump.
+test "a repeated match counts once, but is reported each time" with scenarios {
+  with_tool(() => {
+    ann = spaced([0, 0, 9600, 0, 0])
+    bob = spaced(zeros(8) + [9600, 9600])
+    output = run_episode([
+      ten_minutes("ann", [2, 4, 3, 2, 1, 0, 2].map(at => ann[at])),
+      ten_minutes("bob", bob + bob[8..]),
+    ])
+
+    expect output.exit_code == 1 and output.stderr == warning_for("bob", :unsure_end)
+    segments = "drift 28800000>28800000"
+    expect summaries(output) == [
+      Summary { segments, errors: [-9600, 0, 0, -9600, 0, 0, -9600] },
+      Summary { concern: "unsure_end", segments, errors: zeros(8) + List.filled(4, -9600) },
+    ]
+  })
+}
 
 // 480 samples were lost before the sixth match, and the third is 960 samples early.
 test "one bad match among clusters leaves the plan as it is without it" with scenarios {
