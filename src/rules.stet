@@ -13,13 +13,11 @@ pub spec fn is_plan_for(plan: GuestPlan, guest: Guest, host: Host, tolerance: In
     and covers_everything(plan.segments, guest, host)
     and is_in_recorded_order(plan.segments)
     and plan.segments.all(each => has_true_action(each) and has_true_reason(each, host))
-    and has_confirmed_gaps(plan.segments, guest.matches, host.samples, tolerance)
+    and has_confirmed_gaps(plan.segments, guest.matches, host, tolerance)
     and reports_every_match(plan, guest.matches, tolerance)
     and plan.segments.all(each => has_true_place(each, guest))
     and has_due_concern(plan, guest, host, tolerance)
-    and (plan.concern is not none or needs_no_listener(plan, guest, host))
-    and (plan.concern is not none or spares_speech(plan, guest, host))
-    and (plan.concern is not none or cuts_only_quiet(plan, guest, host))
+    and (plan.concern is not none or is_safe_unheard(plan, guest, host))
     and (plan.concern is some(:poor_fit | :lasting_error) or flanks_its_misses(plan, tolerance))
 }
 
@@ -61,32 +59,31 @@ pub spec fn is_flanked(
 
 // What exit code 0 promises of a plan, with any options.
 pub spec fn is_safe_unheard(plan: GuestPlan, guest: Guest, host: Host) -> Bool {
-  needs_no_listener(plan, guest, host)
-    and spares_speech(plan, guest, host)
+  has_small_corrections(plan, guest, host)
     and cuts_only_quiet(plan, guest, host)
+    and interrupts_speech_only_on_splices(plan, guest, host)
 }
 
-// Whatever it's called, no skip in the middle of the track takes a sample that the guest didn't
-// list as quiet. A guest with no list has listed none.
+// No gap in the middle of the track takes a sample that the guest didn't list as quiet. A guest
+// with no list has listed none.
 spec fn cuts_only_quiet(plan: GuestPlan, guest: Guest, host: Host) -> Bool {
   quiet = guest.quiet else []
   every gap in plan.segments {
-    if gap.action != :resample and gap.output_start > 0 and output_end(gap) < host.samples {
+    if is_gap_in_middle(gap, host) {
       every sample in gap.guest_start..guest_end(gap) { is_quiet_sample(sample, quiet) }
     }
   }
 }
 
-// Whatever it's called, no skip in the middle of the track takes a sample of speech, and no silence
-// comes between two of them except on a splice.
-spec fn spares_speech(plan: GuestPlan, guest: Guest, host: Host) -> Bool {
+// If the guest has a `quiet` list, no gap in the middle of the track comes between two samples of
+// speech, except on a splice.
+spec fn interrupts_speech_only_on_splices(plan: GuestPlan, guest: Guest, host: Host) -> Bool {
   quiet = guest.quiet else return true
   every gap in plan.segments {
-    if gap.action != :resample and gap.output_start > 0 and output_end(gap) < host.samples {
-      (every sample in gap.guest_start..guest_end(gap) { is_quiet_sample(sample, quiet) })
-        and (is_quiet_sample(gap.guest_start - 1, quiet)
-          or is_quiet_sample(gap.guest_start, quiet)
-          or guest.splices.has(gap.guest_start))
+    if is_gap_in_middle(gap, host) {
+      is_quiet_sample(gap.guest_start - 1, quiet)
+        or is_quiet_sample(gap.guest_start, quiet)
+        or guest.splices.has(gap.guest_start)
     }
   }
 }
@@ -172,11 +169,10 @@ pub spec fn only_moves_jumps(halfway: GuestPlan, moved: GuestPlan) -> Bool {
     }
 }
 
-// A plan with no warning is applied unheard. So its drift is within 200 ppm, and whatever its
-// reason, no silence or skip in the middle of the track lasts over a second.
-spec fn needs_no_listener(plan: GuestPlan, guest: Guest, host: Host) -> Bool {
+// The drift is within 200 ppm, and no gap in the middle of the track lasts over a second.
+spec fn has_small_corrections(plan: GuestPlan, guest: Guest, host: Host) -> Bool {
   -200.0 <= plan.drift_ppm <= 200.0 and every gap in plan.segments {
-    if gap.action != :resample and gap.output_start > 0 and output_end(gap) < host.samples {
+    if is_gap_in_middle(gap, host) {
       gap.output_samples <= host.sample_rate and gap.guest_samples <= guest.sample_rate
     }
   }
@@ -243,16 +239,16 @@ pub spec fn has_true_reason(each: Correction, host: Host) -> Bool {
   }
 }
 
-// Whatever its reason, a silence or a skip in the middle of the track is followed by a stretch with
-// three matches, at different places, that need it.
+// A gap in the middle of the track is followed by a stretch with three matches, at different
+// places, that need it.
 pub spec fn has_confirmed_gaps(
   segments: [Correction],
   matches: [Match],
-  track_samples: Int,
+  host: Host,
   tolerance: Int,
 ) -> Bool {
   every i, gap in segments {
-    if gap.action != :resample and gap.output_start > 0 and output_end(gap) < track_samples {
+    if is_gap_in_middle(gap, host) {
       i + 1 < segments.size and is_confirmed(gap, segments[i + 1], matches, tolerance)
     }
   }
@@ -469,6 +465,11 @@ spec fn plays_near(each: Correction, guest: Int, tolerance: Int) -> Bool {
   each.action == :resample
     and (each.guest_start - guest) * each.output_samples <= tolerance * each.guest_samples
     and (guest - guest_end(each)) * each.output_samples <= tolerance * each.guest_samples
+}
+
+// A silence or a skip in the middle of the track, whatever reason it's given.
+spec fn is_gap_in_middle(each: Correction, host: Host) -> Bool {
+  each.action != :resample and each.output_start > 0 and output_end(each) < host.samples
 }
 
 spec fn guest_end(each: Correction) -> Int { each.guest_start + each.guest_samples }

@@ -6,7 +6,7 @@ proof fn segments_keep_rules(segments: [Correction], track: Track, guest: Guest,
   require track.end.guest == guest.samples and track.end.output == host.samples
   claim rules.covers_everything(segments, guest, host) and rules.is_in_recorded_order(segments)
   claim segments.all(each => rules.has_true_action(each) and rules.has_true_reason(each, host))
-  claim rules.has_confirmed_gaps(segments, guest.matches, host.samples, track.evidence.tolerance)
+  claim rules.has_confirmed_gaps(segments, guest.matches, host, track.evidence.tolerance)
 
   prove every i in 1..segments.size {
     if track.segments[i].reason == :drift {
