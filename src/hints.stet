@@ -1,9 +1,8 @@
 // Where the pipeline says that a jump wouldn't be heard.
 import ./episode { QuietSpan }
+import ./printed { Placed }
 import ./rules { is_quiet_sample, lies_in_quiet }
 import ./segment { Reason, Segment, Span }
-
-pub type Placed = splice | quiet | halfway
 
 pub type Hints { pub readonly quiet: List<QuietSpan>, pub readonly splices: List<Size> }
   claim are_apart(@quiet) and @splices.is_sorted()

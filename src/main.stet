@@ -8,6 +8,7 @@ import system
 import ./episode
 import ./fitter { Positive }
 import ./plan
+import ./printed { GuestPlan }
 import ./rules
 
 // Plans the resampling and silences that keep podcast guests in step with their host.
@@ -91,17 +92,13 @@ fn run(options: Options) -> u8 {
   warn_of_concerns(planned.guests, recordings, options.allows_unsure_ends)
 }
 
-spec fn due_exit_code(
-  plans: [plan.GuestPlan],
-  given: episode.Episode,
-  allows_unsure_ends: Bool,
-) -> Int {
+spec fn due_exit_code(plans: [GuestPlan], given: episode.Episode, allows_unsure_ends: Bool) -> Int {
   is_held_up = any at in 0..plans.size { is_warned(plans, given, at, allows_unsure_ends) }
   if is_held_up { 1 } else { 0 }
 }
 
 spec fn is_warned(
-  plans: [plan.GuestPlan],
+  plans: [GuestPlan],
   given: episode.Episode,
   at: Int,
   allows_unsure_ends: Bool,
@@ -111,11 +108,7 @@ spec fn is_warned(
 }
 
 // Returns the exit code. `plans` has one for each of the given guests.
-fn warn_of_concerns(
-  plans: [plan.GuestPlan],
-  given: episode.Episode,
-  allows_unsure_ends: Bool,
-) -> u8 {
+fn warn_of_concerns(plans: [GuestPlan], given: episode.Episode, allows_unsure_ends: Bool) -> u8 {
   proved require plans.size == given.guests.size
   claim result == due_exit_code(plans, given, allows_unsure_ends)
   claim report.calls.size

@@ -3,8 +3,8 @@
 import random
 import ./episode { Guest, Host, Match, QuietSpan }
 import ./fitter { Fit, Jump, Positive, Rate }
-import ./hints { Placed }
-import ./plan { Correction, GuestPlan }
+import ./plan
+import ./printed { Correction, GuestPlan, Placed }
 
 data World { fit: Fit, guest: Guest, host: Host, tolerance: Positive }
 

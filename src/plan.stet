@@ -1,49 +1,19 @@
-// The correction list, in the shape that it's written in.
+// The steps that plan a guest, from their matches to the plan that's printed.
 part proofs/plan
 
-import json { Json }
 import ./episode { Episode, Guest, Host, Match }
 import ./evidence { Evidence, are_same, is_confirmed, is_in_step }
 import ./fitter { Fit, Fitter, Positive, Rate }
-import ./hints { Hints, Placed }
+import ./hints { Hints }
 import ./layout { Layout }
 import ./moves { stays_in_step }
 import ./placement
-import ./review { Concern, MatchResult, Status }
+import ./printed { Concern, Correction, GuestPlan, MatchResult, Placed, Plan, Status }
+import ./review
 import ./rules
-import ./segment { Action, Reason, Segment, Span, Stretch }
+import ./segment { Segment, Span, Stretch }
 import ./track { Cursor, Track, may_become }
 import ./window
-
-pub data Plan {
-  sample_rate: u32,
-  samples: Size,
-  tolerance_samples: Positive,
-  guests: List<GuestPlan>,
-}
-
-pub data GuestPlan {
-  name: Text,
-  drift_ppm: F64,
-  concern: Concern?,
-  segments: List<Correction>,
-  matches: List<MatchResult>,
-}
-
-pub data Correction {
-  action: Action,
-  reason: Reason,
-  guest_start: Size,
-  guest_samples: Size,
-  output_start: Size,
-  output_samples: Size,
-
-  // Only a jump has these.
-  window: Span? = none,
-  placed: Placed? = none,
-}
-
-pub Plan is Json
 
 // `tolerance` is how far off a good match may be, in the host's samples.
 pub fn for_episode(episode: Episode, tolerance: Positive) -> Plan {

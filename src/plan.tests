@@ -1,4 +1,5 @@
 // These tests call the real Python.
+import json
 import random
 import ./episode { SampleRate }
 import ./helpers { drifting, quiet_spans }

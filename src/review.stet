@@ -1,23 +1,7 @@
 // Says how well a plan suits its matches, and whether a person should look at it.
 import ./fitter { Rate }
-import ./plan { Correction }
+import ./printed { Concern, Correction, MatchResult }
 import ./rules
-
-pub type Status =
-  | in_step  // within the tolerance
-  | off      // beyond it
-  | skipped  // in audio that the plan leaves out
-
-pub data MatchResult { host: Size, guest: Size, error_samples: Int, status: Status }
-
-pub table Concern | message: Str {
-  poor_fit        | "too few of the matches are in step"
-  lasting_error   | "listen where three matches in a row are missed, since it may be out of step"
-  unsure_end      | "listen to the ends, since the first or last two matches are off together"
-  long_jump       | "listen where it inserts or cuts over a second in the middle of the track"
-  odd_drift       | "the drift is over 200 ppm, so look for lost audio or a wrong sample rate"
-  in_speech       | "listen to the jumps that are placed halfway, since they may fall in speech"
-}
 
 // A real clock seldom drifts more, but a dropout between clusters of matches can look as if it did.
 const max_drift_ppm = 200.0

@@ -1,3 +1,5 @@
+import ./printed { Status }
+
 fn results(errors: [Int]) -> List<MatchResult> {
   List.filled_by(errors.size, i => {
     status: Status = if errors[i].abs() <= 5 { :in_step } else { :off }

@@ -2,9 +2,7 @@
 // the input, and none of the code that makes a plan, so that a slip there can't change them too.
 import ./episode { Guest, Host, Match, QuietSpan }
 import ./fitter { Rate }
-import ./hints { Placed }
-import ./plan { Correction, GuestPlan }
-import ./review { Concern, MatchResult }
+import ./printed { Concern, Correction, GuestPlan, MatchResult, Placed }
 import ./segment { Reason, is_nearest }
 
 // `tolerance` is how far off a good match may be, in the host's samples.

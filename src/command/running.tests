@@ -2,8 +2,7 @@
 import json
 import server/scenarios { CommandResult, run_command }
 import ../episode { Episode, Guest, Host }
-import ../plan { GuestPlan, Plan }
-import ../review { Concern }
+import ../printed { Concern, GuestPlan, Plan }
 import ./guests { ten_minute_host }
 
 pub fn episode_json(guests: [Guest], host: Host = ten_minute_host) -> Text {
