@@ -79,17 +79,15 @@ pub fn for_fit(fit: Fit, guest: Guest, host: Host, tolerance: Positive) -> Guest
   proof results_keep_rules(matches, segments, track, tolerance)
   proof places_keep_rules(segments, track, windows, hints, guest)
 
-  nominal = nominal_rate(guest, host)
-  drift = drift_ppm(fit.rate, nominal)
-  knows_speech = guest.quiet is not none
-  planned = GuestPlan {
+  var planned = GuestPlan {
     name: guest.name,
-    drift_ppm: drift,
-    concern: review.concern(matches, segments, fit.rate, nominal, drift, tolerance, knows_speech),
+    drift_ppm: drift_ppm(fit.rate, nominal_rate(guest, host)),
+    concern: none,
     segments,
     matches,
   }
 
+  planned.concern = review.concern(planned, guest, host, fit.rate, tolerance)
   proof misses_keep_rules(planned, fit.rate, guest, host, tolerance)
   planned
 }
@@ -125,8 +123,7 @@ pub fn warning(plan: GuestPlan, guest: Guest, host: Host, allows_unsure_ends: Bo
   if not (allows_unsure_ends and plan.concern == :unsure_end) { return plan.concern }
 
   // A plan names only its first concern, so the unsure end may hide one that no trimming removes.
-  knows_speech = guest.quiet is not none
-  review.correction_concern(plan.segments, nominal_rate(guest, host), plan.drift_ppm, knows_speech)
+  review.correction_concern(plan, guest, host)
 }
 
 // An unsure end that's allowed gets through just when the plan is safe to apply unheard.

@@ -1,52 +1,38 @@
 // Says how well a plan suits its matches, and whether a person should look at it.
+import ./episode { Guest, Host }
 import ./fitter { Rate }
-import ./printed { Concern, Correction, MatchResult }
+import ./printed { Concern, Correction, GuestPlan, MatchResult }
 import ./rules
 
 // A real clock seldom drifts more, but a dropout between clusters of matches can look as if it did.
 const max_drift_ppm = 200.0
 
 // Scattered bad matches are normal. Many of them, or several in a row, suggest a wrong plan.
-// `rate` is the fitted one, and `nominal` has the two sample rates. `knows_speech` is whether the
-// guest has a `quiet` list.
-pub fn concern(
-  results: [MatchResult],
-  segments: [Correction],
-  rate: Rate,
-  nominal: Rate,
-  drift_ppm: F64,
-  tolerance: Size,
-  knows_speech: Bool,
-) -> Concern? {
-  proved require rules.has_equal_repeats(results) and rules.is_in_recorded_order(segments)
-  claim result
-    == rules.due_concern(results, segments, rate, nominal, drift_ppm, tolerance, knows_speech)
+// This goes by the rest of the plan, and not by its `concern`. `rate` is the fitted one.
+pub fn concern(plan: GuestPlan, guest: Guest, host: Host, rate: Rate, tolerance: Size) -> Concern? {
+  proved require rules.has_equal_repeats(plan.matches) and rules.is_in_recorded_order(plan.segments)
+  claim result == rules.due_concern(plan, guest, host, rate, tolerance)
 
-  in_step = results.filter(each => each.status == :in_step)
-  missed = results.filter(each => is_missed(each, segments, tolerance))
+  in_step = plan.matches.filter(each => each.status == :in_step)
+  missed = plan.matches.filter(each => is_missed(each, plan.segments, tolerance))
   if in_step.is_empty() or Set.of(in_step).size < 3 * Set.of(missed).size { return :poor_fit }
 
   spec unordered = in_step + missed
   counted = in_recorded_order(in_step + missed)
   proof order_is_ignored(counted, unordered, rate, tolerance)
-  proof flanks_ignore_order(counted, unordered, segments)
+  proof flanks_ignore_order(counted, unordered, plan.segments)
   if has_agreeing_misses(counted, rate, tolerance) { return :lasting_error }
-  if has_unflanked_misses(counted, segments) { return :lasting_error }
+  if has_unflanked_misses(counted, plan.segments) { return :lasting_error }
   if has_unsure_end(counted, rate, tolerance) { return :unsure_end }
 
-  correction_concern(segments, nominal, drift_ppm, knows_speech)
+  correction_concern(plan, guest, host)
 }
 
 // The first of the concerns that are about the corrections themselves, whatever the matches say.
-pub fn correction_concern(
-  segments: [Correction],
-  nominal: Rate,
-  drift_ppm: F64,
-  knows_speech: Bool,
-) -> Concern? {
-  if segments.any(each => is_long_jump(each, nominal)) { return :long_jump }
-  if not (-max_drift_ppm <= drift_ppm <= max_drift_ppm) { return :odd_drift }
-  if segments.any(each => may_be_in_speech(each, knows_speech)) { return :in_speech }
+pub fn correction_concern(plan: GuestPlan, guest: Guest, host: Host) -> Concern? {
+  if plan.segments.any(each => is_long_jump(each, guest, host)) { return :long_jump }
+  if not (-max_drift_ppm <= plan.drift_ppm <= max_drift_ppm) { return :odd_drift }
+  if plan.segments.any(each => may_be_in_speech(each, guest)) { return :in_speech }
 
   none
 }
@@ -202,16 +188,16 @@ fn agree(a: MatchResult, b: MatchResult, rate: Rate, tolerance: Size) -> Bool {
 }
 
 // Real or not, a jump of over a second needs a listener.
-fn is_long_jump(segment: Correction, nominal: Rate) -> Bool {
+fn is_long_jump(segment: Correction, guest: Guest, host: Host) -> Bool {
   match segment.reason {
-    :dropout => segment.output_samples > nominal.host
-    :host_gap => segment.guest_samples > nominal.guest
+    :dropout => segment.output_samples > host.sample_rate
+    :host_gap => segment.guest_samples > guest.sample_rate
     else => false
   }
 }
 
 // The matches can't always tell a false cut from a true one, so a cut needs a listener unless it's
 // known to take only quiet. A silence loses nothing that was recorded.
-fn may_be_in_speech(segment: Correction, knows_speech: Bool) -> Bool {
-  segment.placed == :halfway and (knows_speech or segment.reason == :host_gap)
+fn may_be_in_speech(segment: Correction, guest: Guest) -> Bool {
+  segment.placed == :halfway and (guest.quiet is not none or segment.reason == :host_gap)
 }

@@ -19,8 +19,15 @@ fn played(start: Size, end: Size) -> Correction {
 }
 
 fn concern_with(matches: [MatchResult], segments: [Correction]) -> Concern? {
-  rate = Rate { host: 8000, guest: 8000 }
-  concern(matches, segments, rate, rate, 0.0, 5, knows_speech: false)
+  plan = GuestPlan { name: "ann", drift_ppm: 0.0, concern: none, segments, matches }
+  guest = Guest { name: "ann", sample_rate: 8000, samples: 6000, matches: [] }
+  concern(
+    plan,
+    guest,
+    Host { sample_rate: 8000, samples: 2000 },
+    Rate { host: 8000, guest: 8000 },
+    5,
+  )
 }
 
 // The track is 2,000 samples long, and plays the start of the recording as it is.

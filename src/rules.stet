@@ -189,11 +189,7 @@ pub spec fn has_due_concern_at(
   host: Host,
   tolerance: Int,
 ) -> Bool {
-  nominal = Rate { host: host.sample_rate, guest: guest.sample_rate }
-  knows_speech = guest.quiet is not none
-  plan.concern == due_concern(
-    plan.matches, plan.segments, fitted, nominal, plan.drift_ppm, tolerance, knows_speech,
-  )
+  plan.concern == due_concern(plan, guest, host, fitted, tolerance)
 }
 
 // Each segment starts where the one before it ends, in both the recording and the track. Together
@@ -303,46 +299,39 @@ pub spec fn leaves_result(each: Correction, reported: MatchResult, tolerance: In
     }
 }
 
-// The first concern that applies. `fitted` is the rate that the audio is played at, and `nominal`
-// has the two sample rates. `knows_speech` is whether the guest has a `quiet` list.
+// The first concern that applies. `fitted` is the rate that the audio is played at.
 pub spec fn due_concern(
-  matches: [MatchResult],
-  segments: [Correction],
+  plan: GuestPlan,
+  guest: Guest,
+  host: Host,
   fitted: Rate,
-  nominal: Rate,
-  drift_ppm: F64,
   tolerance: Int,
-  knows_speech: Bool,
 ) -> Concern? {
   opaque
-  in_step = matches.filter(each => each.status == :in_step)
-  missed = matches.filter(each => is_missed(each, segments, tolerance))
+  in_step = plan.matches.filter(each => each.status == :in_step)
+  missed = plan.matches.filter(each => is_missed(each, plan.segments, tolerance))
   if in_step.is_empty() or Set.of(in_step).size < 3 * Set.of(missed).size {
     :poor_fit
   } else if has_agreeing_misses(in_step + missed, fitted, tolerance)
-      or has_unflanked_misses(in_step + missed, segments) {
+      or has_unflanked_misses(in_step + missed, plan.segments) {
     :lasting_error
   } else if has_unsure_end(in_step + missed, fitted, tolerance) {
     :unsure_end
   } else {
-    due_correction_concern(segments, nominal, drift_ppm, knows_speech)
+    due_correction_concern(plan, guest, host)
   }
 }
 
 // The first that applies of the concerns that come after `unsure_end`.
-spec fn due_correction_concern(
-  segments: [Correction],
-  nominal: Rate,
-  drift_ppm: F64,
-  knows_speech: Bool,
-) -> Concern? {
-  if segments.any(each => each.reason == :dropout and each.output_samples > nominal.host)
-      or segments.any(each => each.reason == :host_gap and each.guest_samples > nominal.guest) {
+spec fn due_correction_concern(plan: GuestPlan, guest: Guest, host: Host) -> Concern? {
+  segments = plan.segments
+  if segments.any(each => each.reason == :dropout and each.output_samples > host.sample_rate)
+      or segments.any(each => each.reason == :host_gap and each.guest_samples > guest.sample_rate) {
     :long_jump
-  } else if not (-200.0 <= drift_ppm <= 200.0) {
+  } else if not (-200.0 <= plan.drift_ppm <= 200.0) {
     :odd_drift
   } else if segments.any(each => each.reason == :host_gap and each.placed == :halfway)
-      or (knows_speech and segments.any(each => each.placed == :halfway)) {
+      or (guest.quiet is not none and segments.any(each => each.placed == :halfway)) {
     :in_speech
   } else {
     none
@@ -358,8 +347,7 @@ pub spec fn due_warning(
   allows_unsure_ends: Bool,
 ) -> Concern? {
   if allows_unsure_ends and plan.concern == :unsure_end {
-    nominal = Rate { host: host.sample_rate, guest: guest.sample_rate }
-    due_correction_concern(plan.segments, nominal, plan.drift_ppm, guest.quiet is not none)
+    due_correction_concern(plan, guest, host)
   } else {
     plan.concern
   }
