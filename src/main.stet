@@ -9,6 +9,7 @@ import ./episode
 import ./fitter { Positive }
 import ./plan
 import ./printed { GuestPlan }
+import ./review
 import ./rules
 
 // Plans the resampling and silences that keep podcast guests in step with their host.
@@ -119,7 +120,7 @@ fn warn_of_concerns(plans: [GuestPlan], given: episode.Episode, allows_unsure_en
     invariant report.calls.size
       == range_list(0, at).count(each => is_warned(plans, given, each, allows_unsure_ends))
 
-    if plan.warning(guest, given.guests[at], given.host, allows_unsure_ends) is some(concern) {
+    if review.warning(guest, given.guests[at], given.host, allows_unsure_ends) is some(concern) {
       exit_code = report(1, "check the plan for {json.quote(guest.name)}: {concern.message}")
     }
   }

@@ -8,7 +8,7 @@ import ./hints { Hints }
 import ./layout { Layout }
 import ./moves { stays_in_step }
 import ./placement
-import ./printed { Concern, Correction, GuestPlan, MatchResult, Placed, Plan, Status }
+import ./printed { Correction, GuestPlan, MatchResult, Placed, Plan, Status }
 import ./review
 import ./rules
 import ./segment { Segment, Span, Stretch }
@@ -113,30 +113,6 @@ pub proof fn lists_only_move_jumps(fit: Fit, guest: Guest, host: Host, tolerance
       prove is_written(moved, track, windows, guest.matches)
       moves_keep_rules(halfway, moved, laid.track, track, windows, guest.matches)
     }
-  }
-}
-
-// The concern to warn of, if the guest's plan holds the episode up.
-pub fn warning(plan: GuestPlan, guest: Guest, host: Host, allows_unsure_ends: Bool) -> Concern? {
-  claim result == rules.due_warning(plan, guest, host, allows_unsure_ends)
-
-  if not (allows_unsure_ends and plan.concern == :unsure_end) { return plan.concern }
-
-  // A plan names only its first concern, so the unsure end may hide one that no trimming removes.
-  review.correction_concern(plan, guest, host)
-}
-
-// An unsure end that's allowed gets through just when the plan is safe to apply unheard.
-pub proof fn only_safe_ends_pass(plan: GuestPlan, guest: Guest, host: Host, tolerance: Positive) {
-  require rules.is_plan_for(plan, guest, host, tolerance) and plan.concern == :unsure_end
-  claim (rules.due_warning(plan, guest, host, true) is none)
-    == rules.is_safe_unheard(plan, guest, host)
-
-  // So a jump that doesn't end with the track is in the middle of it.
-  prove every i, each in plan.segments {
-    each.output_start + each.output_samples <= host.samples
-  } by {
-    ends_inside_track(plan.segments, i, guest, host)
   }
 }
 

@@ -3,6 +3,7 @@ import json
 import random
 import ./episode { SampleRate }
 import ./helpers { drifting, quiet_spans }
+import ./printed { Concern }
 
 const host = Host { sample_rate: 48_000, samples: 30_000_000 }
 

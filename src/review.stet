@@ -1,6 +1,8 @@
 // Says how well a plan suits its matches, and whether a person should look at it.
+part proofs/review
+
 import ./episode { Guest, Host }
-import ./fitter { Rate }
+import ./fitter { Positive, Rate }
 import ./printed { Concern, Correction, GuestPlan, MatchResult }
 import ./rules
 
@@ -19,8 +21,7 @@ pub fn concern(plan: GuestPlan, guest: Guest, host: Host, rate: Rate, tolerance:
 
   spec unordered = in_step + missed
   counted = in_recorded_order(in_step + missed)
-  proof order_is_ignored(counted, unordered, rate, tolerance)
-  proof flanks_ignore_order(counted, unordered, plan.segments)
+  proof misses_ignore_order(counted, unordered, plan.segments, rate, tolerance)
   if has_agreeing_misses(counted, rate, tolerance) { return :lasting_error }
   if has_unflanked_misses(counted, plan.segments) { return :lasting_error }
   if has_unsure_end(counted, rate, tolerance) { return :unsure_end }
@@ -28,8 +29,18 @@ pub fn concern(plan: GuestPlan, guest: Guest, host: Host, rate: Rate, tolerance:
   correction_concern(plan, guest, host)
 }
 
+// The concern to warn of, if the guest's plan holds the episode up.
+pub fn warning(plan: GuestPlan, guest: Guest, host: Host, allows_unsure_ends: Bool) -> Concern? {
+  claim result == rules.due_warning(plan, guest, host, allows_unsure_ends)
+
+  if not (allows_unsure_ends and plan.concern == :unsure_end) { return plan.concern }
+
+  // A plan names only its first concern, so the unsure end may hide one that no trimming removes.
+  correction_concern(plan, guest, host)
+}
+
 // The first of the concerns that are about the corrections themselves, whatever the matches say.
-pub fn correction_concern(plan: GuestPlan, guest: Guest, host: Host) -> Concern? {
+fn correction_concern(plan: GuestPlan, guest: Guest, host: Host) -> Concern? {
   if plan.segments.any(each => is_long_jump(each, guest, host)) { return :long_jump }
   if not (-max_drift_ppm <= plan.drift_ppm <= max_drift_ppm) { return :odd_drift }
   if plan.segments.any(each => may_be_in_speech(each, guest)) { return :in_speech }
@@ -47,38 +58,6 @@ fn in_recorded_order(take results: List<MatchResult>) -> List<MatchResult> {
   var ordered = results.sorted_by(each => (each.guest, each.host))
   ordered.dedup()
   ordered
-}
-
-spec fn is_in_order(results: [MatchResult]) -> Bool {
-  every later in 0..results.size {
-    every earlier in 0..later { rules.precedes(results[earlier], results[later]) }
-  }
-}
-
-proof fn order_is_ignored(a: [MatchResult], b: [MatchResult], rate: Rate, tolerance: Size) {
-  require every each in a { b.has(each) }
-  require every each in b { a.has(each) }
-  claim rules.has_agreeing_misses(a, rate, tolerance)
-    == rules.has_agreeing_misses(b, rate, tolerance)
-  claim rules.has_unsure_end(a, rate, tolerance) == rules.has_unsure_end(b, rate, tolerance)
-}
-
-proof fn flanks_ignore_order(a: [MatchResult], b: [MatchResult], segments: [Correction]) {
-  require every each in a { b.has(each) }
-  require every each in b { a.has(each) }
-  claim rules.has_unflanked_misses(a, segments) == rules.has_unflanked_misses(b, segments)
-
-  prove every first in a {
-    every last in a {
-      rules.are_several_misses(first, last, a) == rules.are_several_misses(first, last, b)
-    }
-  }
-
-  prove every first in a {
-    every last in a {
-      rules.is_flanked(first, last, a, segments) == rules.is_flanked(first, last, b, segments)
-    }
-  }
 }
 
 fn has_agreeing_misses(counted: [MatchResult], rate: Rate, tolerance: Size) -> Bool {

@@ -398,7 +398,7 @@ pub spec fn has_unsure_end(counted: [MatchResult], fitted: Rate, tolerance: Int)
 }
 
 // `b` is the next match after `a`, both are missed, and one shift would put both in step.
-spec fn are_missed_neighbors(
+pub spec fn are_missed_neighbors(
   a: MatchResult,
   b: MatchResult,
   counted: [MatchResult],

@@ -113,15 +113,6 @@ proof fn moves_keep_rules(
   claim rules.only_moves_jumps(halfway, moved)
 }
 
-proof fn ends_inside_track(segments: [Correction], at: Int, guest: Guest, host: Host) {
-  require rules.covers_everything(segments, guest, host) and 0 <= at < segments.size
-  claim segments[at].output_start + segments[at].output_samples
-    == segments[..at + 1].sum(each => each.output_samples)
-  claim segments[at].output_start + segments[at].output_samples <= host.samples
-
-  if at > 0 { ends_inside_track(segments, at - 1, guest, host) }
-}
-
 proof fn misses_keep_rules(
   plan: GuestPlan,
   fitted: Rate,
