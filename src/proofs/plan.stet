@@ -1,6 +1,38 @@
 // Why what holds of a track holds of the plan that's written for it.
 part of plan
 
+import ../episode { Match }
+import ../evidence { are_same, is_confirmed, is_in_step }
+import ../listing { is_left_by, is_placed, writes, writes_all }
+import ../moves { stays_in_step }
+import ../printed { Correction, MatchResult }
+import ../segment { Segment, Span, Stretch }
+import ../track { Track, may_become }
+
+// The lists never add or remove a jump, move one out of its window, or put out of step a match
+// that's in step without them. Python never sees them, so its answer is the same either way.
+pub proof fn lists_only_move_jumps(fit: Fit, guest: Guest, host: Host, tolerance: Positive) {
+  spec without_lists = Guest { ..guest, quiet: none, splices: [] }
+  claim if for_fit(fit, without_lists, host, tolerance) returns halfway {
+    rules.has_true_windows(halfway)
+      and if for_fit(fit, guest, host, tolerance) returns moved {
+        rules.only_moves_jumps(halfway, moved)
+      }
+  }
+
+  if for_fit(fit, without_lists, host, tolerance) returns halfway {
+    laid = halfway_layout(fit, without_lists, host, tolerance)
+    windows = window.windows(laid.track)
+    windows_keep_rules(halfway, laid.track, windows, guest.matches)
+    if for_fit(fit, guest, host, tolerance) returns moved {
+      prove laid == halfway_layout(fit, guest, host, tolerance)
+      track = placement.place_jumps(laid, windows, hints_of(guest))
+      prove is_written(moved, track, windows, guest.matches)
+      moves_keep_rules(halfway, moved, laid.track, track, windows, guest.matches)
+    }
+  }
+}
+
 proof fn segments_keep_rules(segments: [Correction], track: Track, guest: Guest, host: Host) {
   require writes_all(segments, track) and are_same(track.evidence.matches, guest.matches)
   require track.end.guest == guest.samples and track.end.output == host.samples
@@ -42,16 +74,13 @@ proof fn stays_confirmed(
   }
 }
 
-proof fn results_keep_rules(
-  matches: [MatchResult],
-  segments: [Correction],
-  track: Track,
-  tolerance: Int,
-) {
+proof fn results_keep_rules(matches: [MatchResult], segments: [Correction], track: Track) {
   require writes_all(segments, track)
-  require every reported in matches { is_left_by(reported, track, tolerance) }
+  require every reported in matches { is_left_by(reported, track) }
   claim every reported in matches {
-    any each in segments { rules.leaves_result(each, reported, tolerance) }
+    any each in segments {
+      rules.leaves_result(each, reported, track.evidence.tolerance)
+    }
   }
 }
 
