@@ -17,7 +17,6 @@
 ## Other rules
 - Each guest has one rate, even if their clock changes speed.
 - A false jump is worse than a missed one. So where the noise is near the tolerance, a dropout of less than twice the tolerance is usually missed.
-- A guest needs at least one match, and a name that no other guest has. A match outside either recording is refused, and so is a sample rate of 0 or one that doesn't fit in 32 bits. Unknown JSON fields are ignored.
 - One match gives an offset at the stated sample rates. Two can show up to 1,000 ppm of drift, and three that agree can show any amount. The plan follows the drift even if it's over 200 ppm.
 - A repeated match counts once, but is reported each time.
 - A jump needs two agreeing matches before it. It has to exceed the tolerance, or up to twice that where the matches are so noisy that good ones differ by as much. If there are only two before it, it has to exceed that from each of them. If drift alone explains the matches about as well, there's no jump, which can hide a small dropout where matches are few or far apart.
@@ -28,6 +27,5 @@
 - A match in skipped audio has its error measured from the cut.
 - Of two matches at the same place in the guest's recording, the one that's earlier in the host's comes first.
 - Two matches that are off need the same shift if their errors are within the tolerance of each other. If either is skipped, their offsets at the fitted rate are compared instead.
-- A `quiet` or `splices` that's `null` counts as left out.
 - Whether a cut fits in a quiet span goes by the length that it would have there, after rounding.
 - A jump that rounding keeps from its best place stays halfway, and doesn't try the next best. That includes a place where rounding would leave nothing of the jump, or of the stretch before it. If only one of two jumps can move, the earlier one does.

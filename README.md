@@ -1,51 +1,111 @@
 # driftplan
 
-Podcast guests who record at home slide out of step with their host. Given the positions of matching moments in each recording, driftplan tells clock drift from lost audio and from bad matches, and writes a sample-exact list of corrections. It doesn't touch the audio.
+Podcast guests who record at home slowly slide out of step with their host, because their clocks drift and their recorders lose audio. driftplan works out how to put each guest back in step. You give it the positions of matching moments in the recordings, and it tells drift from lost audio and from bad matches. It then prints a plan, which lists the stretches to resample, the silences to insert and the audio to skip, to the exact sample. It doesn't touch the audio itself.
+
+## Running it
+Building needs Stet, Python 3.11 or later and a C compiler. From the top of the project, these commands build the program and plan the episode in [example.json](example.json):
 
     stet build -o tmp/driftplan
     tmp/driftplan example.json
+
+That prints this plan, though with each field on a line of its own:
+
+    {
+      "sample_rate": 48000,
+      "samples": 28800000,
+      "tolerance_samples": 240,
+      "guests": [
+        {
+          "name": "ann",
+          "drift_ppm": 100.01,
+          "segments": [
+            {"action": "silence", "reason": "late_start",
+             "guest_start": 0, "guest_samples": 0, "output_start": 0, "output_samples": 96000},
+            {"action": "resample", "reason": "drift",
+             "guest_start": 0, "guest_samples": 14553000, "output_start": 96000, "output_samples": 15838416},
+            {"action": "silence", "reason": "dropout",
+             "guest_start": 14553000, "guest_samples": 0, "output_start": 15934416, "output_samples": 12000,
+             "window": {"start": 13230001, "end": 15876000}, "placed": "halfway"},
+            {"action": "resample", "reason": "drift",
+             "guest_start": 14553000, "guest_samples": 11747000, "output_start": 15946416, "output_samples": 12784572},
+            {"action": "silence", "reason": "early_end",
+             "guest_start": 26300000, "guest_samples": 0, "output_start": 28730988, "output_samples": 69012}
+          ],
+          "matches": [
+            {"host": 2975712, "guest": 2646000, "error_samples": 0, "status": "in_step"},
+            {"host": 5855430, "guest": 5292000, "error_samples": -6, "status": "in_step"},
+            {"host": 8759136, "guest": 7938000, "error_samples": -24000, "status": "off"},
+            {"host": 11614848, "guest": 10584000, "error_samples": 0, "status": "in_step"},
+            {"host": 14494560, "guest": 13230000, "error_samples": 0, "status": "in_step"},
+            {"host": 17386272, "guest": 15876000, "error_samples": 0, "status": "in_step"},
+            {"host": 20265980, "guest": 18522000, "error_samples": 4, "status": "in_step"},
+            {"host": 23145696, "guest": 21168000, "error_samples": 0, "status": "in_step"}
+          ]
+        }
+      ]
+    }
+
+It says that Ann started two seconds late, and that her clock is 100 ppm (parts per million) fast. Her third match is wrong, and she lost a quarter of a second before the last three.
+
+If you name no file, the program reads standard input. `--tolerance` says how far off a good match may be, and is 5ms by default. The only other option is [`--allow-unsure-ends`](#shows-with-trimmed-ends).
+
     tmp/driftplan --tolerance 10ms < example.json
 
-Building needs Python 3.11 or later and a C compiler. Keep the folder driftplan.foreign beside the program: it holds the Python that fits the drift, which runs in a sandbox.
+If you move the program, keep the folder driftplan.foreign beside it. That holds the Python that fits the drift, which runs in a sandbox.
+
+A guest with 10,000 matches takes about a second, and one with 100,000 about twenty. Quiet spans add little: even a million of them take only a few seconds.
+
+## Exit codes
+| Code | What it means |
+|-|-|
+| 0 | The plan was printed, with no warning. |
+| 1 | The plan was printed, but someone should check it. A warning on standard error names each guest to check, and the [concern](#concerns). |
+| 2 | The input or an option is bad, and there's no plan. |
+| 3 | The output couldn't be written. |
+| 101 | One of the program's own checks failed, or its Python did. |
+
+### What exit code 0 promises
+With any options, all of this is proved of every guest in a plan that exits with 0:
+
+1. Their `drift_ppm` is from -200 to 200.
+2. No silence or skip in the middle of their track lasts over a second.
+3. Nothing is cut from the middle of their track but what they listed as quiet.
+4. If they have a `quiet` list, no silence in the middle of their track interrupts speech, except on a splice.
+5. Wherever three of their matches in a row are missed, one `resample` segment is in step on both sides of them.
+6. They have no concern, other than an `unsure_end` that you allowed.
+
+The lists of quiet spans and splices are part of the [input](#input), and a match is missed if it's `off` or `skipped` (see [Concerns](#concerns)). The promise also holds for any guest who has no concern, even if another guest causes exit code 1. It doesn't mean that the plan is right, so read the [limits](#limits) too.
 
 ## Input
-[example.json](example.json) has the `sample_rate` and the length in `samples` of the host and of each guest. Each of a guest's `matches` is one moment, as a sample's position in the host's recording and in the guest's, counted from 0. They may come in any order. `--tolerance` is how far off a good match may be, and is 5ms by default.
+The input is JSON, as in [example.json](example.json). It has the `sample_rate` and the length in `samples` of the host and of each guest. Each guest also has a `name` and `matches`. A match is one moment, as a sample's position in the host's recording and in the guest's, counted from 0. Matches may come in any order, and unknown fields are ignored.
 
-A guest may also have two lists, which say where a jump won't be heard. Both are optional, in any order and in the guest's own samples.
+A guest may also have two lists, which say where a jump won't be heard. Both are in the guest's own samples, and may be in any order. Either may be left out, and `null` counts as left out.
 
 - `quiet` has spans from `start` up to but not including `end`. Spans that touch or overlap count as one. The rest of the recording is speech.
 - `splices` has positions, each the first sample after a place where the recorder may have lost audio.
 
-A negative position is refused. So is a span that's empty, backward or ends beyond `samples`, and a splice that isn't under `samples`.
+Each guest needs at least one match, and a name that no other guest has. A sample rate of 0, or one that doesn't fit in 32 bits, is refused. So is a negative position, a match outside either recording, a span that's empty, backward or ends beyond `samples`, and a splice that isn't under `samples`.
 
 ## Output
-The plan is JSON. Every corrected track has the host's `sample_rate` and length in `samples`. Each guest has:
+Every corrected track has the host's `sample_rate` and length in `samples`. `tolerance_samples` is the tolerance, rounded up to whole samples at that rate. Each guest has these fields:
 
-- `drift_ppm`: how much faster their clock ran than the host's.
-- `segments`, to apply in order. Each turns `guest_samples` of the recording from `guest_start` into `output_samples` of the track from `output_start`.
-- `matches`, in the order given. `error_samples` is how late the guest is after correction, and `status` is `in_step`, `off` (beyond the tolerance) or `skipped` (in audio that's left out).
-- `concern`, only if someone should check the plan.
+- `drift_ppm` is how much faster their clock ran than the host's.
+- `concern` is there only if someone should check the plan.
+- `segments` are to be applied in order. Each turns `guest_samples` of the recording from `guest_start` into `output_samples` of the track from `output_start`.
+- `matches` are in the order given. `error_samples` is how late the guest is after correction, and `status` is `in_step`, `off` (beyond the tolerance) or `skipped` (in audio that's left out).
 
-| `action` | `reason` |
-|-|-|
-| `resample` | `drift` |
-| `silence` | `late_start`, `dropout` or `early_end` |
-| `skip` | `before_host`, `host_gap` (audio that the host lacks) or `after_host` |
-
-In the example, Ann's clock is 100 ppm fast, her third match is wrong, and she lost a quarter of a second before the last three. Her segments are:
-
-| `action` | `reason` | `guest_samples` | `output_samples` |
-|-|-|-:|-:|
-| silence | late_start | 0 | 96000 |
-| resample | drift | 14553000 | 15838416 |
-| silence | dropout | 0 | 12000 |
-| resample | drift | 11747000 | 12784572 |
-| silence | early_end | 0 | 69012 |
-
-It exits with 0 for a plan, 1 for a plan with a warning, 2 for bad input and 3 if the output couldn't be written.
+| A segment's `action` | Its `reason` | What happened |
+|-|-|-|
+| `resample` | `drift` | The guest's clock or sample rate may differ from the host's. |
+| `silence` | `late_start` | The guest began recording after the host. |
+| `silence` | `dropout` | The guest's recorder lost audio. |
+| `silence` | `early_end` | The guest stopped recording before the host. |
+| `skip` | `before_host` | The guest recorded this before the host began. |
+| `skip` | `host_gap` | The guest has audio that the host lacks, so it's cut. |
+| `skip` | `after_host` | The guest recorded this after the host stopped. |
 
 ## Where a jump goes
-A jump is a `dropout` or a `host_gap`. The matches only show that it lies between two of them, so without the lists it goes halfway. Its segment has two more fields:
+A jump is a `dropout` or a `host_gap`. Either kind is made only if three later matches, at different places, confirm it. The matches only show that it lies between two of them, so without the lists it goes halfway. Its segment has two more fields:
 
 - `window` is the span of the recording for a listener to search. It starts one sample after the last `in_step` match in the stretch before the jump, or after that stretch's first sample if it has none, and ends at the first one in the stretch after. It goes by the plan without the lists.
 - `placed` is `splice` for a dropout on a splice, else `quiet` if the jump is inside a quiet span, else `halfway`.
@@ -91,21 +151,22 @@ Any other concern still gives its warning and exit code 1. That includes a `long
 The program isn't told how much will be trimmed. So where matches are far apart, the end that's out of step may reach into the show.
 
 ## Limits
-These can all give a wrong plan that exits with 0:
+In each of these ways, a plan can be wrong and still exit with 0:
 
-- A false dropout of a second or less, or a false cut that short in a quiet span. The matches can't always tell a false jump from a true one. A few bad matches that agree can cause one, and so can several small dropouts, matches that are rounded to frames, or noise of half the tolerance.
+- The plan may have a false dropout of a second or less, or a false cut that short in a quiet span. The matches can't always tell a false jump from a true one. A few bad matches that agree can cause one, and so can several small dropouts, matches that are rounded to frames, or noise of half the tolerance.
 - Where the matches suit two plans about equally, either is a guess. With few matches, or matches in clusters, one bad match can tip the choice, and so hide a dropout or favor a false jump.
-- A dropout that passes for drift within 200 ppm, as one between tight clusters of matches can.
-- A dropout beyond which there's only a single match toward either end, or two that disagree. They look like bad matches, so that end stays out of step.
+- A dropout may pass for drift within 200 ppm, as one between tight clusters of matches can.
+- Matches that cover little of the show can give a wrong drift, with no warning. An error of 1 ms between two matches that are 10 s apart gives -99.99 ppm, which is 0.36 s in an hour.
+- A dropout is missed if there's only a single match beyond it, toward either end, or two that disagree. They look like bad matches, so that end stays out of step.
 - A quiet place, or one of several splices, is a guess at where the audio was lost. Speech between it and the real loss stays out of step.
-- With `--allow-unsure-ends`, an end that's out of step for longer than what's trimmed.
+- With `--allow-unsure-ends`, an end may be out of step for longer than what's trimmed.
 
 Noise near the tolerance, or a clock that wanders by about as much, can cause false jumps. With twenty matches or fewer, such noise gives one in a few plans out of a hundred, and such a clock often does. The remedy for both is a wider `--tolerance`. For matches that are rounded to frames, make it a whole frame or more.
 
 ## What's proved
 Python proposes a rate and jumps, and Stet lays out the samples and decides which jumps stand. The proofs show that a plan keeps the rules below, and not that its drift and jumps are the true ones. Here, a stretch is a `resample` segment, and speech is whatever `quiet` doesn't list.
 
-Whatever Python proposes, these hold of every plan that's printed. [src/rules.stet](src/rules.stet) states them in the plan's own fields.
+Whatever Python proposes, [the promise of exit code 0](#what-exit-code-0-promises) is kept, and these hold of every plan that's printed. [src/rules.stet](src/rules.stet) states them in the plan's own fields.
 
 - Each guest gets their own plan, in the order given.
 - The segments are whole samples, and add up to exactly the host's length. Each starts where the one before it ends, in both the recording and the track.
@@ -114,9 +175,7 @@ Whatever Python proposes, these hold of every plan that's printed. [src/rules.st
 - A silence or a skip comes in the middle of the track only if three matches, at different places in the stretch after it, are in step with it and would be off without it. That's judged at the proposed rate, so a wrong rate can make a false jump pass.
 - Every match is reported, with the error that its segment leaves, to the nearest sample, and with the `status` that agrees with it.
 - A guest has a concern just when one of the six applies, and it's the first that does.
-- A plan with no concern has a `drift_ppm` from -200 to 200, and no silence or skip of over a second in the middle of the track.
 - Jumps alone have a `window` and `placed`. Each is inside its window, and is where `placed` says.
-- A plan with no concern cuts nothing in the middle of the track but what the guest listed as quiet. If they have `quiet`, no silence there interrupts speech except on a splice.
 
 Python never sees `quiet` or `splices`. Given the same answer from it:
 
@@ -130,15 +189,13 @@ The plan also follows Python's proposal ([src/layout.stet](src/layout.stet)). Ev
 - If the jumps are proposed in order, and the audio plays up to one that the matches confirm, then that jump is made.
 - Every stretch fits in what's left of the track, and no proposal makes the layout crash.
 
-And of the command:
+These are proved of the command itself:
 
 - Once its JSON is read, an episode passes the input check, unchanged, just when the guests' names differ, each guest has a match, and every match, quiet span and splice is inside its recording. That every such episode then gets a plan is only tested.
 - The tolerance is the one that you gave, rounded up at the host's sample rate. Python, the jumps, the statuses and the concerns all use it.
 - Once a plan has been written, standard output holds just its JSON. `--allow-unsure-ends` has no part in making it.
 - The exit code is then 1 if any guest is due a warning, and 0 if none is. A guest is due one if they have a concern, unless you gave `--allow-unsure-ends` and `unsure_end` is the only one that applies.
-- With or without that option, a plan that exits with 0 has every `drift_ppm` from -200 to 200, and no silence or skip of over a second in the middle of a track. It cuts nothing there but what's listed as quiet. For a guest with `quiet`, no silence there interrupts speech except on a splice.
-- With the option, a guest whose `concern` is `unsure_end` is due a warning only if their plan breaks the rule just above.
-- With or without it, where three matches in a row are missed in a plan that exits with 0, one stretch is in step on both sides of them.
+- With that option, a guest whose `concern` is `unsure_end` is due a warning just when their plan breaks one of the first four promises of exit code 0.
 
 ## Where the proofs stop
 Nothing is proved about the Python. It could miss a jump, or propose a false one, a wrong rate, or an offset that leaves out most of the recording. Silences and skips at the ends of a track can be any length, and can drop speech, without a warning. The proofs also assume that the calls return, and that the JSON library is right.
@@ -146,6 +203,8 @@ Nothing is proved about the Python. It could miss a jump, or propose a false one
 As the program runs, it checks that Python's numbers are in range. Outside the layout, some arithmetic and indexes are also only checked then, as is that the search for the jumps' places finds an answer. If one of those checks fails, or Python does, it stops with exit code 101.
 
 ## What's only tested
+The tests include made-up recordings whose drift and dropouts are known. They cover these things, which no proof does:
+
 - Finding the right drift and jumps, and that a jump is halfway without the lists.
 - That a jump takes the best place in its window, that a dropout keeps its exact length, and that as few jumps as possible stay halfway. A slow model tries every place.
 - That one bad match, short bursts of them or noise doesn't cause a jump. The proof only says that three matches need it. Noise near the tolerance, or a clock that changes speed, still can cause one (see [Limits](#limits)). So can one bad match, where the matches suit two plans about equally.
@@ -154,6 +213,15 @@ As the program runs, it checks that Python's numbers are in range. Outside the l
 - That each warning reaches standard error, and names the right guest and concern.
 - Reading the input and the options, the JSON's field names, the error messages, and exit codes 2 and 3.
 
-The tests include made-up recordings whose drift and dropouts are known.
+## For the next programmer
+[NOTES.md](NOTES.md) has the rules that must always hold, and the finer ones that this page leaves out. A change has to pass `stet prove --thorough`, and then `stet test --thorough --scripts`.
 
-A guest with 10,000 matches takes about a second, and one with 100,000 about twenty. The lists add little: even a million quiet spans take only a few seconds.
+Start with [src/plan.stet](src/plan.stet), which takes each guest through these steps:
+
+1. [src/fitter.py](src/fitter.py) proposes a rate and jumps.
+2. [src/layout.stet](src/layout.stet) turns those into whole samples, and keeps the jumps that the matches confirm.
+3. [src/placement.stet](src/placement.stet) moves each jump to where it won't be heard.
+4. [src/listing.stet](src/listing.stet) lists the segments and the matches, in the types of [src/printed.stet](src/printed.stet).
+5. [src/review.stet](src/review.stet) finds the concern.
+
+A module's tests are beside it. Those that run the whole command are in src/main.tests, and by subject in src/command/. The spec functions in src/rules.stet and the slow model in src/placement.tests repeat some of the code on purpose, so that one slip can't change both.
